@@ -1,0 +1,158 @@
+// Reads a batch file. Each of its lines stands for one call to the old writer.
+import ./columns { Label, Money, Negatives, Width }
+
+// Six lines hold a title, its rule, both carried totals, a heading and one line under that.
+pub type PageLength = Int where it >= 6
+
+pub type Call =
+  | begin(title: Label)
+  | set_page_length(PageLength)
+  | set_label_width(Width)
+  | set_amount_width(Width)
+  | set_negatives(Negatives)
+  | group(heading: Label)
+  | row(label: Label, amount: Money)
+  | subtotal
+  | total
+  | eject
+  | end
+
+pub data Step { line_number: Size, call: Call }
+pub data Report { name: Text, title: Label, steps: List<Step> }
+
+pub table Problem | message: Str {
+  unprintable     | "the line has a tab or another control character"
+  unknown_word    | "expected report, a setting, group, row, subtotal, total, eject or end"
+  no_report       | "expected `report NAME TITLE` first"
+  bad_name        | "a report needs a name, with no comma in it"
+  repeated_name   | "another report has this name"
+  bad_length      | "a page's length is a whole number, 6 or more"
+  bad_width       | "a width is a whole number from 1 to 1000"
+  bad_negatives   | "expected minus or brackets"
+  no_heading      | "a group needs a heading"
+  bad_amount      | "expected an amount with at most two decimal places, such as -12.50"
+  extra_words     | "nothing may follow this word"
+  out_of_order    | "a report has its settings, then groups and rows, then one total, then eject or end"
+  no_group        | "a subtotal needs an open group"
+  too_large       | "the batch's amounts add up to more than the old writer can hold"
+}
+
+pub data InvalidLine { line_number: Size, problem: Problem }
+
+// Returns the first word, and the rest without the spaces before it.
+fn first_word(text: Str) -> (Str, Str) {
+  (word, rest) = text.cut(' ')
+  (word, (rest else "").trim_start())
+}
+
+fn parse_label(text: Str) -> Label { Label.of(text) else fail Problem.unprintable }
+
+fn parse_width(text: Str) -> Width {
+  number = text.parse_digits(10) else fail Problem.bad_width
+  Width.of(number) else fail Problem.bad_width
+}
+
+fn parse_call(word: Str, rest: Str) -> Call {
+  match word {
+    "page-length" => {
+      number = rest.parse_digits(10) else fail Problem.bad_length
+      :set_page_length(PageLength.of(number) else fail Problem.bad_length)
+    }
+    "label-width" => :set_label_width(parse_width(rest))
+    "amount-width" => :set_amount_width(parse_width(rest))
+    "negatives" => :set_negatives(Negatives.from_name(rest) else fail Problem.bad_negatives)
+    "group" if rest.is_empty() => fail Problem.no_heading
+    "group" => :group(parse_label(rest))
+    "row" => {
+      (amount, label) = first_word(rest)
+      :row(parse_label(label), Money.read(amount) else fail Problem.bad_amount)
+    }
+    "subtotal" | "total" | "eject" | "end" if not rest.is_empty() => fail Problem.extra_words
+    "subtotal" => :subtotal
+    "total" => :total
+    "eject" => :eject
+    "end" => :end
+    else => fail Problem.unknown_word
+  }
+}
+
+// The parts of a report, in the order that they come.
+type Part = settings | body | total | ending
+
+table part_of(call: Call) -> Part {
+  :begin(_) or :set_page_length(_) or :set_negatives(_) => :settings
+  :set_label_width(_) or :set_amount_width(_) => :settings
+  :group(_) or :row(_, _) or :subtotal        => :body
+  :total                                      => :total
+  :eject or :end                              => :ending
+}
+
+fn Part.may_follow(self, earlier: Part) -> Bool {
+  if self == earlier { self is :settings | :body } else { Int(self) > Int(earlier) }
+}
+
+type Parser {
+  reports: List<Report> = [],
+  names: Set<Text> = Set(),
+  part: Part = :settings,
+  is_in_group: Bool = false,
+
+  // The old writer can carry a total from one report into the next, so the limit is on the whole
+  // batch. Signs are ignored, which keeps every total in range in every order.
+  cents_left: Int = Int.max_value(),
+}
+
+fn Parser.begin_report(edit self, line_number: Size, text: Str) {
+  (name, rest) = first_word(text)
+  if name.is_empty() or name.has(',') { fail Problem.bad_name }
+  if @names.has(name) { fail Problem.repeated_name }
+
+  title = parse_label(if rest.is_empty() { name } else { rest })
+  @names.add(name)
+  @reports.push(Report { name, title, steps: [Step { line_number, call: :begin(title) }] })
+  @part = :settings
+  @is_in_group = false
+}
+
+fn Parser.add_step(edit self, take step: Step) {
+  if @reports.is_empty() { fail Problem.no_report }
+
+  part = part_of(step.call)
+  if not part.may_follow(@part) { fail Problem.out_of_order }
+  @part = part
+
+  match step.call {
+    :group(_) => @is_in_group = true
+    :subtotal if not @is_in_group => fail Problem.no_group
+    :subtotal => @is_in_group = false
+    :row(_, amount) if not (-@cents_left <= amount.units <= @cents_left) => fail Problem.too_large
+    :row(_, amount) => @cents_left -= amount.units.abs()
+    else => {}
+  }
+
+  @reports[@reports.size - 1].steps.push(step)
+}
+
+fn Parser.add_line(edit self, line_number: Size, line: Str) {
+  if line.is_empty() or line.starts_with("#") { return }
+  if not columns.is_printable(line) { fail Problem.unprintable }
+
+  (word, rest) = first_word(line)
+  if word == "report" {
+    @begin_report(line_number, rest)
+  } else {
+    @add_step(Step { line_number, call: parse_call(word, rest) })
+  }
+}
+
+pub fn parse(text: Str) -> List<Report> {
+  var parser = Parser {}
+  for index, line in text.lines() {
+    line_number = index + 1
+    parser.add_line(line_number, line.trim()) catch problem {
+      fail InvalidLine { line_number, problem }
+    }
+  }
+
+  take parser.reports
+}
