@@ -5,3 +5,4 @@ limits src/main.stet
   may read args
 
 foreign src/columns sandboxed per call
+foreign src/old_writer sandboxed per call

@@ -1,0 +1,44 @@
+// These tests call the real C writer, and pin down its faults.
+
+const statement = """
+  report statement
+  row 100 Opening
+  group Fees
+  row -5 Card
+  subtotal
+  total
+  end
+  """
+
+// Returns what the statement prints after the report with these lines, with spaces squeezed.
+fn statement_after(earlier: Str) -> Text {
+  reports = batch.parse("report earlier\n{earlier}\n{statement}")
+  squeezed(print(reports)[print(reports[..1]).size..])
+}
+
+fn squeezed(text: Str) -> Text {
+  lines = text.lines().filter(line => not line.starts_with("--"))
+  lines.map(line => line.split(' ').filter(word => word != "").join(" ")).join("|")
+}
+
+const correct = "statement Page 1|Opening 100.00|Fees|Card -5.00|Subtotal -5.00|Total 95.00|\x0c"
+
+test "the statement is right by itself, and after a report that tidies up" {
+  expect squeezed(print(batch.parse(statement))) == correct
+  expect statement_after("group A\nrow 1\nsubtotal\ntotal\nend") == correct
+}
+
+test "what an earlier report leaves behind spoils the statement" {
+  expect statement_after("negatives brackets") == correct.replace("-5.00", "(5.00)")
+  expect statement_after("row 1\nend") == correct.replace("95", "96")
+  expect statement_after("group A\nrow 1\ntotal\nend") == correct.replace("total -5", "total -4")
+  expect statement_after("group A\nend").contains("Page 1|A (continued)|Opening")
+  expect statement_after("total\neject").starts_with("statement Page 2|Brought forward 0.00|")
+  expect statement_after("total") == correct.replace("statement Page 1|", "")
+  expect statement_after("page-length 6").contains("Carried forward 95.00|\x0cstatement Page 2")
+}
+
+test "it leaves a heading alone at the foot of a page" {
+  text = print(batch.parse("report a\npage-length 6\nrow 1\nrow 2\ngroup Fees\nrow 3"))
+  expect squeezed(text).contains("Fees|Carried forward 3.00|\x0c")
+}
