@@ -1,8 +1,9 @@
-// reports print BATCH [--order NAMES]
+// reports print BATCH [--old] [--order NAMES]
 import cli
 import io
 import system
 import ./batch { Report }
+import ./new_writer
 import ./old_writer
 
 // Prints batches of reports.
@@ -12,11 +13,12 @@ type Command =
   | print(batch: cli.File, Print)  // print the reports
 
 data Print {
-  order: Text?,  // print just these reports, in this order, as in rent,statement
+  use_old_writer: Bool,  // use the old C writer, with its faults
+  order: Text?,          // print just these reports, in this order, as in rent,statement
 }
 
 Options is cli.Cli { command as "COMMAND" }
-Print is cli.Cli { order as "--order NAMES" }
+Print is cli.Cli { use_old_writer as "--old", order as "--order NAMES" }
 
 data Failure { exit_code: u8, message: Text }
 
@@ -52,7 +54,12 @@ fn print(file: cli.File, options: Print) -> u8 {
   var reports = read_batch(file)
   if options.order is some(names) { reports = read_order(reports, names).map(at => reports[at]) }
 
-  write(old_writer.print(reports))
+  if options.use_old_writer {
+    write(old_writer.print(reports))
+  } else {
+    for report in reports { write(new_writer.print(report)) }
+  }
+
   0
 }
 

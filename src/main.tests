@@ -21,8 +21,17 @@ fn refused(message: Str) -> CommandResult {
 
 test "the old writer prints the reports in the order that's asked for" with scenarios {
   with_tool(() => {
-    expect run_command("print small").stdout.contains("(1.00)")
-    expect run_command("print small --order bill,slip").stdout.contains("-1.00")
+    expect run_command("print small --old").stdout.contains("(1.00)")
+    expect run_command("print small --old --order bill,slip").stdout.contains("-1.00")
+  })
+}
+
+test "the replacement prints a report as if it were by itself" with scenarios {
+  with_tool(() => {
+    alone = run_command("print small --old --order bill")
+    expect alone.stdout.contains("-1.00")
+    expect run_command("print small") == alone
+    expect run_command("print small --order bill,slip") == alone
   })
 }
 

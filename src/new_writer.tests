@@ -1,0 +1,83 @@
+// These tests read the printed text as a person would, so they cover the C formatter too.
+import ./columns { Money }
+import ./old_writer
+import ./samples { Sample }
+
+// Returns the words of each line of each page.
+fn read_pages(text: Str) -> List<List<List<Str>>> {
+  sheets = text.split('\x0c').filter(sheet => sheet != "")
+  sheets.map(sheet => sheet.lines().map(line => line.words().list()))
+}
+
+fn amount_on(line: [Str]) -> Money {
+  digits = line[line.size - 1].replace("(", "-").replace(")", "")
+  Money.read(digits) else panic("the line ends with an amount")
+}
+
+fn is_heading(line: [Str]) -> Bool { line[0].starts_with("G") }
+
+fn ends_with_heading(page: [List<Str>]) -> Bool {
+  page.last_where(line => line[0] != "Carried") is some(last) and is_heading(last)
+}
+
+test "pages fit, are numbered, and never end with a heading" (sample: Sample) {
+  for at, page in read_pages(print(samples.reports([sample])[0])) {
+    expect page.size <= (sample.page_length.map(length => Int(length)) else 60)
+    expect page[0].join(" ") == "n0 Page {at + 1}"
+    expect not ends_with_heading(page)
+  }
+}
+
+test "every row is printed once, and every total is the sum of its rows" (sample: Sample) {
+  text = print(samples.reports([sample])[0])
+  printed = read_pages(text)
+  var rows = List<(Text, Money)>(), group_start = 0
+  for at, page in printed {
+    expect (page[2][0] == "Brought") == (at > 0)
+    expect (page[page.size - 1][0] == "Carried") == (at < printed.size - 1)
+    for line in page {
+      match line[0] {
+        "Brought" | "Carried" | "Total" => expect amount_on(line) == rows.sum(row => row.1)
+        "Subtotal" => expect amount_on(line) == rows[group_start..].sum(row => row.1)
+        label if label.starts_with("r") => rows.push((label, amount_on(line)))
+        else => if line.size == 1 and is_heading(line) { group_start = rows.size }
+      }
+    }
+  }
+
+  var expected = List<(Text, Money)>()
+  for number, section in sample.sections {
+    for at, amount in section.amounts {
+      expected.push(("r{number}.{at}", Money.units(amount * 100)))
+    }
+  }
+
+  expect rows == expected
+}
+
+test "a tidy report is the old writer's, byte for byte, unless that strands a heading" (
+  sample: Sample,
+) {
+  var tidy = sample
+  for edit section in tidy.sections { section.has_subtotal = true }
+  reports = samples.reports([tidy])
+  var old_text = old_writer.print(reports)
+
+  // The replacement feeds out the last page even if the report forgets to.
+  if tidy.ending is none and old_text != "" { old_text.push('\x0c') }
+  is_stranded = read_pages(old_text).any(page => ends_with_heading(page))
+  expect (print(reports[0]) == old_text) == not is_stranded
+}
+
+test "the default page is as long as the old writer's" {
+  reports = batch.parse("report a\n" + "row 1\n".repeat(200) + "end")
+  expect print(reports[0]) == old_writer.print(reports)
+}
+
+test "a report is identical whatever was printed before it" (first: Sample, second: Sample) {
+  [earlier, later] = samples.reports([first, second]) else panic("there are two reports")
+  alone = print(later)
+  _ = print(earlier)
+  _ = old_writer.print([earlier])
+  expect print(later) == alone
+}

@@ -1,0 +1,46 @@
+// Reports for tests to generate. Pages are short and amounts are few, so that pages often break
+// and sums often cancel.
+import ./batch { Report }
+import ./columns { Negatives }
+
+pub type ShortPage = Int where 6 <= it <= 10
+pub type NarrowColumn = Int where 8 <= it <= 16
+pub type SmallAmount = Int where -2 <= it <= 2
+pub type Ending = end | eject
+
+pub data Section { is_group: Bool, amounts: List<SmallAmount>, has_subtotal: Bool }
+  where amounts.size <= 8
+
+pub data Sample {
+  page_length: ShortPage?,
+  label_width: NarrowColumn?,
+  amount_width: NarrowColumn?,
+  negatives: Negatives?,
+  sections: List<Section>,
+  has_total: Bool,
+  ending: Ending?,
+} where sections.size <= 5
+
+pub fn Sample.source(self, name: Str) -> Text {
+  var text = "report {name}\n"
+  if @page_length is some(length) { text.add("page-length {length}\n") }
+  if @label_width is some(width) { text.add("label-width {width}\n") }
+  if @amount_width is some(width) { text.add("amount-width {width}\n") }
+  if @negatives is some(negatives) { text.add("negatives {negatives.name}\n") }
+  for number, section in @sections {
+    if section.is_group { text.add("group G{number}\n") }
+    for at, amount in section.amounts { text.add("row {amount} r{number}.{at}\n") }
+    if section.is_group and section.has_subtotal { text.add("subtotal\n") }
+  }
+
+  if @has_total { text.add("total\n") }
+  if @ending is some(ending) { text.add("{ending.name}\n") }
+  text
+}
+
+// The reports are named n0, n1 and so on.
+pub fn reports(samples: [Sample]) -> List<Report> {
+  var text = ""
+  for at, sample in samples { text.add(sample.source("n{at}")) }
+  batch.parse(text)
+}
