@@ -1,6 +1,7 @@
 // The replacement: page breaks from pages.stet, and columns from the old C formatter.
 import ./batch { PageLength, Report }
 import ./columns { Columns, Style }
+import ./entries
 import ./pages
 
 data Settings { page_length: PageLength = 60, style: Style = Style {} }
@@ -22,7 +23,7 @@ fn settings_of(report: Report) -> Settings {
 
 pub fn print(report: Report) -> Text {
   settings = settings_of(report)
-  :ok(text) = Columns.format(settings.style, pages.lay_out(report, settings.page_length))
-    else fail NoAnswer {}
+  laid_out = pages.lay_out(report.title, entries.of_steps(report.steps), settings.page_length)
+  :ok(text) = Columns.format(settings.style, laid_out) else fail NoAnswer {}
   text
 }

@@ -1,9 +1,37 @@
 // The replacement's page breaks and carried totals.
-import ./batch { PageLength, Report }
+import ./batch { PageLength }
 import ./columns { Label, Line, Money }
 import ./entries { Entry }
 
 pub type Page = List<Line>
+
+spec fn is_entry(line: Line) -> Bool {
+  line is :row(_, _, _) | :no_entries | :subtotal(_) | :total(_)
+}
+
+spec fn cents_in_rows(lines: [Line]) -> Int {
+  lines.sum(line => if line is :row(_, amount, _) { amount.units } else { 0 })
+}
+
+spec fn entries_on(pages: [Page]) -> [Line] {
+  pages.flat_map(page => page.filter(line => is_entry(line)))
+}
+
+spec fn has_no_lone_heading(page: [Line]) -> Bool {
+  every at, line in page {
+    if line is :heading(_) | :continued(_) { at + 1 < page.size and is_entry(page[at + 1]) }
+  }
+}
+
+spec fn carries(page: [Line], cents: Int) -> Bool {
+  page.size > 0 and page[page.size - 1] is :carried_forward(total) and total.units == cents
+}
+
+spec fn brings(page: [Line], cents: Int) -> Bool {
+  page.size > 2 and page[2] is :brought_forward(total) and total.units == cents
+}
+
+spec fn cents_on(pages: [Page]) -> Int { pages.sum(page => cents_in_rows(page)) }
 
 // What the old writer keeps in globals. Each report gets its own.
 type Pager {
@@ -13,6 +41,12 @@ type Pager {
   page: Page,
   total: Money = 0,
 }
+  claim every page in @finished { page.size <= @length and has_no_lone_heading(page) }
+  claim @page.size < @length and has_no_lone_heading(@page)
+  claim @total.units == cents_on(@finished) + cents_in_rows(@page)
+  claim every at, page in @finished { carries(page, cents_on(@finished[..at + 1])) }
+  claim every at in 1..@finished.size { brings(@finished[at], cents_on(@finished[..at])) }
+  claim @finished.is_empty() or brings(@page, cents_on(@finished))
 
 // As in the old writer, the last line of every page is kept for the carried total.
 fn Pager.has_room_for(self, entry: Entry) -> Bool {
@@ -21,6 +55,9 @@ fn Pager.has_room_for(self, entry: Entry) -> Bool {
 }
 
 fn Pager.add(edit self, entry: Entry) {
+  claim @length == old @length
+  claim entries_on(@finished + [@page]) == entries_on(old @finished + [old @page]) + [entry.line]
+
   if not @has_room_for(entry) {
     @finished.push(@page + [:carried_forward(@total)])
     @page = [:title(@title, @finished.size + 1), :rule, :brought_forward(@total)]
@@ -32,11 +69,28 @@ fn Pager.add(edit self, entry: Entry) {
   if entry.line is :row(_, amount, _) { @total += amount }
 }
 
-pub fn lay_out(report: Report, length: PageLength) -> List<Page> uses nothing {
-  body = entries.of_steps(report.steps)
+pub fn lay_out(title: Label, body: [Entry], length: PageLength) -> List<Page> uses nothing {
+  // A heading always has an entry right under it, on the same page.
+  claim every page in result { has_no_lone_heading(page) }
+
+  // At each break, the totals carried and brought forward are both the sum of the rows so far.
+  claim every at in 1..result.size {
+    carries(result[at - 1], cents_on(result[..at])) and brings(result[at], cents_on(result[..at]))
+  }
+
+  // No entry is lost, repeated or moved, and no page runs off the paper.
+  claim entries_on(result) == body.map(entry => entry.line)
+  claim every page in result { page.size <= length }
+
   if body.is_empty() { return [] }
 
-  var pager = Pager { title: report.title, length, page: [:title(report.title, 1), :rule] }
-  for entry in body { pager.add(entry) }
+  var pager = Pager { title, length, page: [:title(title, 1), :rule] }
+  for at, entry in body {
+    invariant pager.length == length
+    invariant entries_on(pager.finished + [pager.page]) == body[..at].map(done => done.line)
+
+    pager.add(entry)
+  }
+
   pager.finished + [pager.page]
 }

@@ -1,5 +1,5 @@
 fn pages_of(calls: Str, length: PageLength) -> List<Page> {
-  lay_out(batch.parse("report a T\n{calls}")[0], length)
+  lay_out("T", entries.of_steps(batch.parse("report a\n{calls}")[0].steps), length)
 }
 
 test "a group that runs over has its total carried and its heading repeated" {
