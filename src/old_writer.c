@@ -2,6 +2,7 @@
 // files: legacy
 // cc: -Ilegacy legacy/writer.c legacy/columns.c
 #include <stdlib.h>
+#include <string.h>
 #include "stet.h"
 #include "writer.h"
 
@@ -40,7 +41,66 @@ static void make_call(Call call) {
   }
 }
 
-static Text old_writer_print(CallList calls) {
+static Counters read_counters(void) {
+  return (Counters){
+    .line = rw_line,
+    .page = rw_page,
+    .group_sum = {.units = rw_group_sum},
+    .running_sum = {.units = rw_running_sum},
+  };
+}
+
+static Globals read_globals(void) {
+  Globals globals = {
+    .page_length = rw_page_length,
+    .label_width = rw_label_width,
+    .amount_width = rw_amount_width,
+    .negatives = rw_negatives == RW_BRACKETS ? Negatives_brackets : Negatives_minus,
+    .counters = read_counters(),
+  };
+  if (rw_heading) {
+    globals.heading.is_some = true;
+    globals.heading.value = stet_string(rw_heading);
+  }
+  return globals;
+}
+
+static void restore(Global global, Globals found) {
+  switch (global) {
+    case Global_page_length: rw_page_length = found.page_length; break;
+    case Global_label_width: rw_label_width = (int)found.label_width; break;
+    case Global_amount_width: rw_amount_width = (int)found.amount_width; break;
+    case Global_negatives: rw_negatives = to_old_style(found.negatives); break;
+    case Global_heading:
+      if (found.heading.is_some && !(rw_heading = strdup(found.heading.value.data))) abort();
+      break;
+    case Global_line: rw_line = found.counters.line; break;
+    case Global_page: rw_page = found.counters.page; break;
+    case Global_group_sum: rw_group_sum = found.counters.group_sum.units; break;
+    case Global_running_sum: rw_running_sum = found.counters.running_sum.units; break;
+  }
+}
+
+static Trace run_report(CallList calls) {
+  Trace trace = {.found = read_globals()};
+  open_output();
+  for (size_t at = 0; at < calls.size; at++) {
+    make_call(calls.data[at]);
+    stet_push(&trace.after_each_call, read_counters());
+  }
+  trace.text = close_output();
+  trace.left = read_globals();
+  return trace;
+}
+
+static TraceList old_writer_run(CallListList reports) {
+  TraceList traces = {0};
+  for (size_t at = 0; at < reports.size; at++) stet_push(&traces, run_report(reports.data[at]));
+  return traces;
+}
+
+static Text old_writer_replay(CallList calls, Globals found, GlobalList restored) {
+  for (size_t at = 0; at < restored.size; at++) restore(restored.data[at], found);
   open_output();
   for (size_t at = 0; at < calls.size; at++) make_call(calls.data[at]);
   return close_output();

@@ -2,15 +2,70 @@
 //
 // package.stet gives each call a new process, so every run begins with the globals as the C source
 // sets them, and no reset function has to know them all.
-import ./batch { Call, Report }
+import ./batch { Call, PageLength, Report }
+import ./columns { Label, Money, Negatives, Width }
 
-pub port OldWriter {
-  print(calls: [Call]) readonly within forever -> Text
+// The globals that can outlive a report. In C, each name begins with rw_.
+pub type Global =
+  | page_length
+  | label_width
+  | amount_width
+  | negatives
+  | heading
+  | line
+  | page
+  | group_sum
+  | running_sum
+
+// The globals that change as a side effect of printing.
+pub data Counters { line: Size, page: Size, group_sum: Money, running_sum: Money }
+
+pub data Globals {
+  page_length: PageLength,
+  label_width: Width,
+  amount_width: Width,
+  negatives: Negatives,
+  heading: Label?,
+  counters: Counters,
 }
 
-// Prints the reports one after another, with one set of globals.
-pub fn print(reports: [Report]) -> Text {
-  calls = reports.flat_map(report => report.steps.map(step => step.call))
-  :ok(text) = OldWriter.print(calls) else fail NoAnswer {}
+// Different values have different texts, so this also serves to compare one global.
+pub fn Globals.value(self, global: Global) -> Text {
+  match global {
+    :page_length => "{@page_length}"
+    :label_width => "{@label_width}"
+    :amount_width => "{@amount_width}"
+    :negatives => @negatives.name
+    :heading => if @heading is some(heading) { "\"{heading}\"" } else { "none" }
+    :line => "{@counters.line}"
+    :page => "{@counters.page}"
+    :group_sum => "{@counters.group_sum}"
+    :running_sum => "{@counters.running_sum}"
+  }
+}
+
+// What one report did as part of a batch.
+pub data Trace { text: Text, found: Globals, after_each_call: List<Counters>, left: Globals }
+
+pub port OldWriter {
+  run(reports: [List<Call>]) readonly within forever -> List<Trace>
+
+  // Sets just the `restored` globals to their values in `found`, and then makes the calls.
+  replay(calls: [Call], found: Globals, restored: [Global]) readonly within forever -> Text
+}
+
+fn calls_of(report: Report) -> List<Call> { report.steps.map(step => step.call) }
+
+// Runs the reports one after another, with one set of globals.
+pub fn run(reports: [Report]) -> List<Trace> {
+  :ok(traces) = OldWriter.run(reports.map(calls_of)) else fail NoAnswer {}
+  traces
+}
+
+pub fn print(reports: [Report]) -> Text { run(reports).map(each => each.text).join("") }
+
+// Prints a report as if earlier ones had left only the `restored` globals behind.
+pub fn replay(report: Report, found: Globals, restored: [Global]) -> Text {
+  :ok(text) = OldWriter.replay(calls_of(report), found, restored) else fail NoAnswer {}
   text
 }

@@ -1,4 +1,5 @@
 // These tests call the real C writer, and pin down its faults.
+import ./samples { Sample }
 
 const statement = """
   report statement
@@ -41,4 +42,27 @@ test "what an earlier report leaves behind spoils the statement" {
 test "it leaves a heading alone at the foot of a page" {
   text = print(batch.parse("report a\npage-length 6\nrow 1\nrow 2\ngroup Fees\nrow 3"))
   expect squeezed(text).contains("Fees|Carried forward 3.00|\x0c")
+}
+
+test "a trace has what each report found and left" {
+  untidy = "report a\npage-length 9\nlabel-width 7\namount-width 8\nnegatives brackets\n"
+    + "row 1\ngroup G\nrow 2.5"
+  [first, second] = run(batch.parse("{untidy}\nreport b")) else panic("there are two reports")
+  expect Global.all.map(global => first.found.value(global)).join(" ")
+    == "60 32 14 minus none 0 0 0.00 0.00"
+  expect Global.all.map(global => first.left.value(global)).join(" ")
+    == "9 7 8 brackets \"G\" 5 1 2.50 3.50"
+  expect first.after_each_call.map(counters => counters.line) == [0, 0, 0, 0, 0, 3, 4, 5]
+  expect second.found == first.left
+}
+
+// This fails if the old writer has state that Global doesn't list.
+test "the listed globals are all that one report passes to the next" (
+  first: Sample,
+  second: Sample,
+) {
+  reports = samples.reports([first, second])
+  later = run(reports)[1]
+  expect replay(reports[1], later.found, Global.all) == later.text
+  expect replay(reports[1], later.found, []) == print(reports[1..])
 }
