@@ -1,0 +1,75 @@
+import ./columns { Money }
+import ./samples { Sample }
+
+// Returns the reports and line numbers behind a global, in a batch whose lines end with `;`.
+fn behind(global: Global, lines: Str) -> Text {
+  reports = batch.parse(lines.replace(";", "\n"))
+  found = find(global, reports, old_writer.run(reports))
+  found.map(source => "{source.report}{source.steps.map(step => step.line_number)}").join(" ")
+}
+
+test "a setting or a heading comes from the last call that set it" {
+  expect behind(:page_length, "report a; page-length 9; report b; total; end") == "a[2]"
+  expect behind(:label_width, "report a; label-width 9; report b; label-width 9") == "b[4]"
+  expect behind(:amount_width, "report a; amount-width 9; amount-width 8") == "a[3]"
+  expect behind(:negatives, "report a; negatives brackets") == "a[2]"
+  expect behind(:negatives, "report a; negatives brackets; report b; negatives minus") == ""
+  expect behind(:heading, "report a; group G; group H; row 1; report b; row 1") == "a[3]"
+}
+
+test "a sum comes from the rows since it was cleared" {
+  expect behind(:running_sum, "report a; row 1; row 0; report b; row 2; row 3") == "a[2] b[5, 6]"
+  expect behind(:running_sum, "report a; row 1; report b; total; report c; row 2") == "c[6]"
+  expect behind(:group_sum, "report a; row 1; group G; row 2; report b; row 3") == "a[4] b[6]"
+  expect behind(:group_sum, "report a; group G; row 2; report b; group G; subtotal; group H; row 2")
+    == "b[8]"
+}
+
+test "amounts that cancel out aren't blamed, and don't hide what came before" {
+  expect behind(:running_sum, "report a; row 5; report b; row -5; row 5") == "a[2]"
+  expect behind(:running_sum, "report a; row 5; report b; row -5; report c; row 1") == "c[6]"
+}
+
+test "a position comes from the calls that began pages or filled the last one" {
+  two_pages = "report a; page-length 6; row 1; row 1; row 1; row 1; row 1"
+  expect behind(:page, two_pages) == "a[3, 6]"
+  expect behind(:line, two_pages) == "a[6, 7]"
+  expect behind(:line, "{two_pages}; report b; row 1; row 1") == "b[9, 10]"
+  expect behind(:line, "report a; row 1; report b; total") == "a[2] b[4]"
+  expect behind(:page, "report a; total; eject; report b; end; report c; total; eject") == "c[7]"
+}
+
+fn amount_of(step: Step) -> Money {
+  :row(_, amount) = step.call else panic("only a row adds to a sum")
+  amount
+}
+
+test "the calls that are named account for the whole value" (
+  first: Sample,
+  second: Sample,
+  third: Sample,
+) {
+  reports = samples.reports([first, second, third])
+  runs = old_writer.run(reports)
+  left = runs[2].left
+  for global in Global.all {
+    steps = find(global, reports, runs).flat_map(source => source.steps)
+    expect steps.is_empty() == (left.value(global) == runs[0].found.value(global))
+    match global {
+      :group_sum => expect steps.sum(amount_of) == left.counters.group_sum
+      :running_sum => expect steps.sum(amount_of) == left.counters.running_sum
+      :page => expect steps.size == left.counters.page
+      :line => {
+        printed = runs.map(run => run.text).join("")
+        last_page = printed.split('\x0c').last() else panic("a split is never empty")
+        by_writer = ["Page", "---", "Brought", "continued"]
+        expect steps.size
+          == last_page.lines().count(line => not by_writer.any(word => line.contains(word)))
+      }
+      :page_length | :label_width | :amount_width | :negatives | :heading => {
+        just_those = Report { name: "a", title: "a", steps: [reports[0].steps[0]] + steps }
+        expect old_writer.run([just_those])[0].left.value(global) == left.value(global)
+      }
+    }
+  }
+}
