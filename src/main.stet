@@ -1,24 +1,32 @@
 // reports print BATCH [--old] [--order NAMES]
+// reports compare BATCH [--order NAMES]...
 import cli
 import io
 import system
 import ./batch { Report }
+import ./comparison { Comparison, Order }
 import ./new_writer
 import ./old_writer
 
-// Prints batches of reports.
+// Prints batches of reports, and finds which report spoils another in the old C writer.
 data Options { command: Command }
 
 type Command =
-  | print(batch: cli.File, Print)  // print the reports
+  | print(batch: cli.File, Print)      // print the reports
+  | compare(batch: cli.File, Compare)  // name the earlier calls behind each changed page
 
 data Print {
   use_old_writer: Bool,  // use the old C writer, with its faults
   order: Text?,          // print just these reports, in this order, as in rent,statement
 }
 
+data Compare {
+  orders: List<Text>,  // try this order, in place of every pair and the whole batch both ways
+}
+
 Options is cli.Cli { command as "COMMAND" }
 Print is cli.Cli { use_old_writer as "--old", order as "--order NAMES" }
+Compare is cli.Cli { orders as "--order NAMES" }
 
 data Failure { exit_code: u8, message: Text }
 
@@ -32,7 +40,7 @@ fn read_batch(file: cli.File) -> List<Report> {
 }
 
 // Returns the positions in the batch of the reports that an --order names.
-fn read_order(reports: [Report], names: Str) -> List<Size> {
+fn read_order(reports: [Report], names: Str) -> Order {
   var order = List<Size>()
   for name in names.split(',') {
     position = reports.find_where(report => report.name == name)
@@ -63,9 +71,25 @@ fn print(file: cli.File, options: Print) -> u8 {
   0
 }
 
+fn compare(file: cli.File, options: Compare) -> u8 {
+  reports = read_batch(file)
+  orders = if options.orders.is_empty() {
+    comparison.usual_orders(reports.size)
+  } else {
+    options.orders.map(names => read_order(reports, names))
+  }
+
+  var results = Comparison(reports)
+  write(results.between_writers())
+  for order in orders { write(results.try_order(order)) }
+  write(results.summary())
+  if results.has_changes() { 1 } else { 0 }
+}
+
 fn run(command: Command) -> u8 {
   match command {
     :print(file, options) => print(file, options)
+    :compare(file, options) => compare(file, options)
   }
 }
 

@@ -35,10 +35,69 @@ test "the replacement prints a report as if it were by itself" with scenarios {
   })
 }
 
+test "compare names the earlier calls behind each changed page" with scenarios {
+  with_tool(() => {
+    write_file(
+      "four",
+      """
+        report slip
+        negatives brackets
+        report tidy
+        total
+        end
+        report list
+        row 2
+        row 3
+        end
+        report bill
+        page-length 6
+        label-width 15
+        amount-width 6
+        row 1
+        row 1
+        row 1
+        row -1
+        """,
+    )
+    expected = """
+      In the order slip,tidy,list,bill
+        old writer: bill, page 1
+          page 1, line 6, alone |Carried forward   3.00
+          page 1, line 6, here  |Carried forward   8.00
+          rw_running_sum = 5.00
+            left by list: rw_row at lines 7-8
+        old writer: bill, page 2
+          page 2, line 3, alone |Brought forward   3.00
+          page 2, line 3, here  |Brought forward   8.00
+          rw_negatives = brackets
+            left by slip: rw_set_negatives at line 2
+          rw_running_sum = 5.00
+            left by list: rw_row at lines 7-8
+
+      bill is spoiled by list, through rw_running_sum
+      bill is spoiled by slip, through rw_negatives
+      Pages changed in 2 orders: 2 in the old writer, 0 in the replacement\n
+      """
+    expect run_command("compare four --order slip,tidy,list,bill --order tidy,bill")
+      == CommandResult { exit_code: 1, stdout: expected }
+  })
+}
+
+test "compare exits with 0 only if no order changes a page" with scenarios {
+  with_tool(() => {
+    expect run_command("compare small").exit_code == 1
+    expect run_command("compare small --order bill,slip") == CommandResult {
+      stdout: "Pages changed in 1 order: 0 in the old writer, 0 in the replacement\n",
+    }
+  })
+}
+
 test "bad input is refused, and nothing is printed" with scenarios {
   with_tool(() => {
     write_file("bad", "report a\nrow 1\nsubtotal\n")
     expect run_command("print bad") == refused("bad:3: a subtotal needs an open group")
+    expect run_command("compare small --order slip,bill --order x")
+      == refused("--order: there's no report named \"x\"")
     expect run_command("print gone") == refused("gone: no such file or folder")
     expect run_command("print small --order bill,x")
       == refused("--order: there's no report named \"x\"")
