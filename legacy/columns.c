@@ -22,7 +22,7 @@ static void put_columns(FILE *out, int indent, const char *label, const char *ri
     fprintf(out, "%*s", indent, "");
     fputs(label, out);
     for (used = indent + text_width(label); used < rw_label_width; used++)
-        putc(' ', out);
+        putc_unlocked(' ', out);
     fprintf(out, " %*s", rw_amount_width, right);
 }
 
@@ -32,7 +32,7 @@ void rw_put_title(FILE *out, const char *title, long long page)
 
     sprintf(number, "Page %lld", page);
     put_columns(out, 0, title, number);
-    putc('\n', out);
+    putc_unlocked('\n', out);
 }
 
 void rw_put_rule(FILE *out)
@@ -40,8 +40,8 @@ void rw_put_rule(FILE *out)
     int i;
 
     for (i = 0; i < rw_label_width + 1 + rw_amount_width; i++)
-        putc('-', out);
-    putc('\n', out);
+        putc_unlocked('-', out);
+    putc_unlocked('\n', out);
 }
 
 void rw_put_text(FILE *out, int indent, const char *text, const char *suffix)
@@ -49,7 +49,7 @@ void rw_put_text(FILE *out, int indent, const char *text, const char *suffix)
     fprintf(out, "%*s", indent, "");
     fputs(text, out);
     fputs(suffix, out);
-    putc('\n', out);
+    putc_unlocked('\n', out);
 }
 
 void rw_put_amount(FILE *out, int indent, const char *label, long long cents)
@@ -74,6 +74,6 @@ void rw_put_amount(FILE *out, int indent, const char *label, long long cents)
     put_columns(out, indent, label, start);
     /* The closing bracket hangs outside the column, so that the digits line up. */
     if (cents < 0 && rw_negatives == RW_BRACKETS)
-        putc(')', out);
-    putc('\n', out);
+        putc_unlocked(')', out);
+    putc_unlocked('\n', out);
 }
