@@ -22,6 +22,32 @@ printf 'report bill\nrow -1 Fee\ntotal\nend\n' > batch
 expect_exit 0 "$PROGRAM" print batch
 expect_text out 'Total                                     -1.00'
 
+# The README's examples.
+example=$(dirname "$0")/../examples/month-end.batch
+expect_exit 1 "$PROGRAM" compare "$example"
+expect_text out 'left by rent: rw_set_page_length at line 14'
+expect_text out 'statement is spoiled by refunds, through rw_running_sum'
+expect_text out 'Pages changed in 14 orders: 8 in the old writer, 0 in the replacement'
+expect_exit 0 "$PROGRAM" compare "$example" --order payroll,statement
+
+for name in payroll rent refunds statement; do
+  "$PROGRAM" print "$example" --old --order $name
+done > each_alone
+expect_exit 0 "$PROGRAM" print "$example"
+cmp each_alone out
+
+# A long report, after one that leaves a sum behind.
+awk 'BEGIN {
+  print "report slip\nrow 1\nend\nreport ledger\ngroup Sales"
+  for (i = 0; i < 200000; i++) print "row 1.25 Item " i
+  print "subtotal\ntotal\nend"
+}' > long
+expect_exit 0 "$PROGRAM" print long
+expect_text out 'Total                                250,000.00'
+expect_exit 1 "$PROGRAM" compare long
+expect_text out 'old writer: ledger, pages 1-3637'
+expect_text out 'left by slip: rw_row at line 2'
+
 expect_exit 2 "$PROGRAM" print missing
 expect_text err 'no such file or folder'
 
