@@ -4,6 +4,8 @@
 - The spec gives no input, page layout or old source, so all three are this project's own. If the real
   C writer turns up, it goes in legacy/, and the list of globals that are watched has to follow it.
 - Is a heading "alone" if just one line is under it? Here it isn't: one line is enough.
+- Which "different orders"? Here, every ordered pair and the whole batch both ways, or those that the
+  user gives. A fault that needs three reports in some other order shows only with `--order`.
 
 ## Rules that must always hold
 1. In the replacement, a report is identical whatever was printed before it.
@@ -14,3 +16,23 @@
 5. The replacement's columns look just as the old writer's do.
 6. Every page that an earlier report changed is reported, with the earlier calls behind it, and a
    report whose leftovers made no difference isn't blamed.
+
+## Other rules
+- The last line of every page is kept for the carried total, even on the last page, as in the old writer.
+- A group that runs over has its heading repeated, with "(continued)".
+- In the replacement, a group with no rows and no subtotal prints "(no entries)", a subtotal covers
+  only its own group, and the last page is fed out even with no `end`.
+- A report with no body and no total prints nothing. Its title, if left out, is its name.
+- Text that's too wide for its column pushes the line out, and is never cut.
+- A page is at least 6 lines, a width is 1 to 1000, and an amount has at most two decimal places. A
+  batch's amounts, without their signs, must add up to no more than the old writer's 64 bits of cents.
+- Report names are unique and have no comma. An order names each report at most once.
+- A batch or an order with a mistake in it is refused before anything is printed.
+- `compare` counts a report's pages from the first sheet that it prints on, whatever number is printed
+  there. If it runs on under an earlier report, that shared sheet is a changed page of the later one.
+- Pages with the same causes are listed together, and only their first changed line is quoted.
+- If two sets of globals explain a page and are equally small, just one is named.
+- A setting or a heading is blamed on the last call that set it. A sum or a position is blamed on each
+  call that moved it since it was last cleared, leaving out any report whose amounts cancel.
+- Blame goes back one step. If A's page length changes how many pages B leaves in the page number, a
+  later report's page number is blamed on B, and B's own changed pages on A.
