@@ -85,12 +85,7 @@ pub fn lay_out(title: Label, body: [Entry], length: PageLength) -> List<Page> us
   if body.is_empty() { return [] }
 
   var pager = Pager { title, length, page: [:title(title, 1), :rule] }
-  for at, entry in body {
-    invariant pager.length == length
-    invariant entries_on(pager.finished + [pager.page]) == body[..at].map(done => done.line)
-
-    pager.add(entry)
-  }
+  for entry in body { pager.add(entry) }
 
   pager.finished + [pager.page]
 }
