@@ -36,6 +36,31 @@ done > each_alone
 expect_exit 0 "$PROGRAM" print "$example"
 cmp each_alone out
 
+# The C formatter keeps its style in globals, and only a new process for each report clears them.
+# Each setting has to change its own report, and leave the next one as it is alone.
+expect_setting_stays() {
+  printf 'report styled\n%s\nrow -1 Fee\ntotal\nend\n' "$1" | cat - batch > pair
+  for name in styled bill; do
+    "$PROGRAM" print pair --old --order $name > $name
+  done
+  expect_text styled "$3"
+  expect_text bill 'Total                                     -1.00'
+
+  expect_exit 0 "$PROGRAM" print pair
+  cat styled bill | cmp - out
+  expect_exit 0 "$PROGRAM" print pair --order bill,styled
+  cat bill styled | cmp - out
+
+  # The old writer does pass it on, but only within one order.
+  expect_exit 1 "$PROGRAM" compare pair
+  expect_text out "bill is spoiled by styled, through $2"
+  expect_text out 'Pages changed in 2 orders: 1 in the old writer, 0 in the replacement'
+}
+
+expect_setting_stays 'label-width 9' rw_label_width 'Total              -1.00'
+expect_setting_stays 'amount-width 6' rw_amount_width 'Total                             -1.00'
+expect_setting_stays 'negatives brackets' rw_negatives 'Total                                     (1.00)'
+
 # A long report, after one that leaves a sum behind.
 awk 'BEGIN {
   print "report slip\nrow 1\nend\nreport ledger\ngroup Sales"
