@@ -9,6 +9,11 @@ pub type Place = outside_group | opens_group(heading: Label) | inside_group(head
 pub data Entry { place: Place, line: Line }
   where line is :row(_, _, _) | :no_entries | :subtotal(_) | :total(_)
 
+// The lines that an entry stands for.
+pub spec fn lines_of(entry: Entry) -> [Line] {
+  if entry.place is :opens_group(heading) { [:heading(heading), entry.line] } else { [entry.line] }
+}
+
 // Gives a group that has printed nothing a line to go under its heading.
 fn close_group(edit entries: List<Entry>, edit place: Place) {
   if place is :opens_group(_) { entries.push(Entry { place, line: :no_entries }) }

@@ -1,7 +1,7 @@
 // The replacement's page breaks and carried totals.
 import ./batch { PageLength }
 import ./columns { Label, Line, Money }
-import ./entries { Entry }
+import ./entries { Entry, lines_of }
 
 pub type Page = List<Line>
 
@@ -13,9 +13,13 @@ spec fn cents_in_rows(lines: [Line]) -> Int {
   lines.sum(line => if line is :row(_, amount, _) { amount.units } else { 0 })
 }
 
-spec fn entries_on(pages: [Page]) -> [Line] {
-  pages.flat_map(page => page.filter(line => is_entry(line)))
-}
+spec fn entries_in(lines: [Line]) -> [Line] { lines.filter(line => is_entry(line)) }
+spec fn entries_on(pages: [Page]) -> [Line] { pages.flat_map(page => entries_in(page)) }
+
+spec fn is_body(line: Line) -> Bool { is_entry(line) or line is :heading(_) }
+
+spec fn body_in(lines: [Line]) -> [Line] { lines.filter(line => is_body(line)) }
+spec fn body_on(pages: [Page]) -> [Line] { pages.flat_map(page => body_in(page)) }
 
 spec fn has_no_lone_heading(page: [Line]) -> Bool {
   every at, line in page {
@@ -48,6 +52,9 @@ type Pager {
   claim every at in 1..@finished.size { brings(@finished[at], cents_on(@finished[..at])) }
   claim @finished.is_empty() or brings(@page, cents_on(@finished))
 
+spec fn Pager.entries(self) -> [Line] { entries_on(@finished) + entries_in(@page) }
+spec fn Pager.body(self) -> [Line] { body_on(@finished) + body_in(@page) }
+
 // As in the old writer, the last line of every page is kept for the carried total.
 fn Pager.has_room_for(self, entry: Entry) -> Bool {
   height = if entry.place is :opens_group(_) { 2 } else { 1 }
@@ -56,7 +63,8 @@ fn Pager.has_room_for(self, entry: Entry) -> Bool {
 
 fn Pager.add(edit self, entry: Entry) {
   claim @length == old @length
-  claim entries_on(@finished + [@page]) == entries_on(old @finished + [old @page]) + [entry.line]
+  claim @entries() == (old self).entries() + [entry.line]
+  claim @body() == (old self).body() + lines_of(entry)
 
   if not @has_room_for(entry) {
     @finished.push(@page + [:carried_forward(@total)])
@@ -64,8 +72,13 @@ fn Pager.add(edit self, entry: Entry) {
     if entry.place is :inside_group(heading) { @page.push(:continued(heading)) }
   }
 
+  prove entries_on(@finished) + entries_in(@page) == (old self).entries()
+  prove body_on(@finished) + body_in(@page) == (old self).body()
+  spec above = @page
   if entry.place is :opens_group(heading) { @page.push(:heading(heading)) }
   @page.push(entry.line)
+  prove entries_in(@page) == entries_in(above) + [entry.line]
+  prove body_in(@page) == body_in(above) + lines_of(entry)
   if entry.line is :row(_, amount, _) { @total += amount }
 }
 
@@ -82,10 +95,18 @@ pub fn lay_out(title: Label, body: [Entry], length: PageLength) -> List<Page> us
   claim entries_on(result) == body.map(entry => entry.line)
   claim every page in result { page.size <= length }
 
+  // Each group's heading is printed once, just before its first entry.
+  claim body_on(result) == body.flat_map(entry => lines_of(entry))
+
   if body.is_empty() { return [] }
 
   var pager = Pager { title, length, page: [:title(title, 1), :rule] }
-  for entry in body { pager.add(entry) }
+  for at, entry in body {
+    invariant pager.entries() == body[..at].map(each => each.line)
+    invariant pager.body() == body[..at].flat_map(each => lines_of(each))
+
+    pager.add(entry)
+  }
 
   pager.finished + [pager.page]
 }
