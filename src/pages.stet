@@ -37,6 +37,21 @@ spec fn brings(page: [Line], cents: Int) -> Bool {
 
 spec fn cents_on(pages: [Page]) -> Int { pages.sum(page => cents_in_rows(page)) }
 
+// What comes under the total brought forward, on a page whose first entry is `next`.
+spec fn resumes_with(page: [Line], next: Entry) -> Bool {
+  match next.place {
+    :outside_group => page.size > 3 and page[3] == next.line
+    :opens_group(heading) => page.size > 4 and page[3] == :heading(heading) and page[4] == next.line
+    :inside_group(heading) => {
+      page.size > 4 and page[3] == :continued(heading) and page[4] == next.line
+    }
+  }
+}
+
+spec fn is_too_full(page: [Line], next: Entry, length: Int) -> Bool {
+  page.size + lines_of(next).size > length
+}
+
 // What the old writer keeps in globals. Each report gets its own.
 type Pager {
   title: Label,
@@ -44,6 +59,7 @@ type Pager {
   finished: List<Page> = [],
   page: Page,
   total: Money = 0,
+  added: ProofOnly<List<Entry>> = proof_only([]),
 }
   claim every page in @finished { page.size <= @length and has_no_lone_heading(page) }
   claim @page.size < @length and has_no_lone_heading(@page)
@@ -51,6 +67,17 @@ type Pager {
   claim every at, page in @finished { carries(page, cents_on(@finished[..at + 1])) }
   claim every at in 1..@finished.size { brings(@finished[at], cents_on(@finished[..at])) }
   claim @finished.is_empty() or brings(@page, cents_on(@finished))
+  claim @added.size == entries_on(@finished).size + entries_in(@page).size
+  claim every at in 1..@finished.size {
+    @added.get(entries_on(@finished[..at]).size) is some(next)
+      and resumes_with(@finished[at], next)
+      and is_too_full(@finished[at - 1], next, @length)
+  }
+  claim if @finished.last() is some(previous) {
+    @added.get(entries_on(@finished).size) is some(next)
+      and resumes_with(@page, next)
+      and is_too_full(previous, next, @length)
+  }
 
 spec fn Pager.entries(self) -> [Line] { entries_on(@finished) + entries_in(@page) }
 spec fn Pager.body(self) -> [Line] { body_on(@finished) + body_in(@page) }
@@ -63,6 +90,7 @@ fn Pager.has_room_for(self, entry: Entry) -> Bool {
 
 fn Pager.add(edit self, entry: Entry) {
   claim @length == old @length
+  claim @added == old @added + [entry]
   claim @entries() == (old self).entries() + [entry.line]
   claim @body() == (old self).body() + lines_of(entry)
 
@@ -80,6 +108,7 @@ fn Pager.add(edit self, entry: Entry) {
   prove entries_in(@page) == entries_in(above) + [entry.line]
   prove body_in(@page) == body_in(above) + lines_of(entry)
   if entry.line is :row(_, amount, _) { @total += amount }
+  @added = proof_only(@added + [entry])
 }
 
 pub fn lay_out(title: Label, body: [Entry], length: PageLength) -> List<Page> uses nothing {
@@ -98,10 +127,20 @@ pub fn lay_out(title: Label, body: [Entry], length: PageLength) -> List<Page> us
   // Each group's heading is printed once, just before its first entry.
   claim body_on(result) == body.flat_map(entry => lines_of(entry))
 
+  // A page is broken only if the next entry, with its heading, doesn't fit. That entry begins the
+  // next page, under its own group's heading, which is "(continued)" only if the group began
+  // earlier.
+  claim every at in 1..result.size {
+    body.get(entries_on(result[..at]).size) is some(next)
+      and resumes_with(result[at], next)
+      and is_too_full(result[at - 1], next, length)
+  }
+
   if body.is_empty() { return [] }
 
   var pager = Pager { title, length, page: [:title(title, 1), :rule] }
   for at, entry in body {
+    invariant pager.added == body[..at]
     invariant pager.entries() == body[..at].map(each => each.line)
     invariant pager.body() == body[..at].flat_map(each => lines_of(each))
 
