@@ -52,6 +52,23 @@ spec fn is_too_full(page: [Line], next: Entry, length: Int) -> Bool {
   page.size + lines_of(next).size > length
 }
 
+spec fn is_titled(page: [Line], title: Label, number: Int) -> Bool {
+  page.size >= 2
+    and page[0] is :title(text, printed)
+    and text == title
+    and printed == number
+    and page[1] is :rule
+}
+
+// Apart from its title and what a break adds at each end, the page has only headings and entries.
+spec fn has_no_stray_line(page: [Line], is_first: Bool, is_last: Bool) -> Bool {
+  every at in 2..page.size {
+    is_body(page[at])
+      or (not is_first and (at == 2 or (at == 3 and page[at] is :continued(_))))
+      or (not is_last and at == page.size - 1)
+  }
+}
+
 // What the old writer keeps in globals. Each report gets its own.
 type Pager {
   title: Label,
@@ -67,6 +84,10 @@ type Pager {
   claim every at, page in @finished { carries(page, cents_on(@finished[..at + 1])) }
   claim every at in 1..@finished.size { brings(@finished[at], cents_on(@finished[..at])) }
   claim @finished.is_empty() or brings(@page, cents_on(@finished))
+  claim every at, page in @finished { is_titled(page, @title, at + 1) }
+  claim is_titled(@page, @title, @finished.size + 1)
+  claim every at, page in @finished { has_no_stray_line(page, is_first: at == 0, is_last: false) }
+  claim has_no_stray_line(@page, is_first: @finished.is_empty(), is_last: true)
   claim @added.size == entries_on(@finished).size + entries_in(@page).size
   claim every at in 1..@finished.size {
     @added.get(entries_on(@finished[..at]).size) is some(next)
@@ -89,7 +110,7 @@ fn Pager.has_room_for(self, entry: Entry) -> Bool {
 }
 
 fn Pager.add(edit self, entry: Entry) {
-  claim @length == old @length
+  claim @length == old @length and @title == old @title
   claim @added == old @added + [entry]
   claim @entries() == (old self).entries() + [entry.line]
   claim @body() == (old self).body() + lines_of(entry)
@@ -134,6 +155,13 @@ pub fn lay_out(title: Label, body: [Entry], length: PageLength) -> List<Page> us
     body.get(entries_on(result[..at]).size) is some(next)
       and resumes_with(result[at], next)
       and is_too_full(result[at - 1], next, length)
+  }
+
+  // Pages have the report's title, are numbered from 1, and have no lines but the ones above.
+  claim result.is_empty() == body.is_empty()
+  claim every at, page in result { is_titled(page, title, at + 1) }
+  claim every at, page in result {
+    has_no_stray_line(page, is_first: at == 0, is_last: at == result.size - 1)
   }
 
   if body.is_empty() { return [] }
