@@ -70,6 +70,28 @@ spec fn marks_only_empty_groups(entries: [Entry]) -> Bool {
   }
 }
 
+spec fn cents_in(entries: [Entry]) -> Int {
+  entries.sum(entry => if entry.line is :row(_, amount, _) { amount.units } else { 0 })
+}
+
+spec fn cents_since_heading(entries: [Entry]) -> Int {
+  last = entries.last() else return 0
+  if last.place is :opens_group(_) { return cents_in([last]) }
+  cents_since_heading(entries[..entries.size - 1]) + cents_in([last])
+}
+
+spec fn has_right_subtotals(entries: [Entry]) -> Bool {
+  every at, entry in entries {
+    if entry.line is :subtotal(sum) { sum.units == cents_since_heading(entries[..at + 1]) }
+  }
+}
+
+spec fn has_right_total(entries: [Entry]) -> Bool {
+  every at, entry in entries {
+    if entry.line is :total(sum) { sum.units == cents_in(entries[..at]) }
+  }
+}
+
 // Gives a group that has printed nothing a line to go under its heading.
 fn close_group(edit entries: List<Entry>, edit place: Place) {
   if place is :opens_group(_) { entries.push(Entry { place, line: :no_entries }) }
@@ -90,6 +112,11 @@ pub fn of_steps(steps: [Step]) -> List<Entry> uses nothing {
   claim every entry in result { is_indented_if_grouped(entry) }
   claim marks_only_empty_groups(result)
 
+  // A subtotal is the sum of the rows since the last heading, and the total of all the rows above
+  // it.
+  claim has_right_subtotals(result)
+  claim has_right_total(result)
+
   var entries = List<Entry>(), place = Place.outside_group
   var subtotal: Money = 0, total: Money = 0
   for done, step in steps {
@@ -97,6 +124,11 @@ pub fn of_steps(steps: [Step]) -> List<Entry> uses nothing {
     invariant every at, entry in entries { is_in_right_group(entry, entries[..at]) }
     invariant every entry in entries { is_indented_if_grouped(entry) }
     invariant marks_only_empty_groups(entries)
+    invariant has_right_subtotals(entries)
+    invariant has_right_total(entries)
+    invariant subtotal.units
+      == if place is :opens_group(_) { 0 } else { cents_since_heading(entries) }
+    invariant total.units == cents_in(entries)
     invariant match place {
       :outside_group => open_group(entries) is none
       :opens_group(_) => true
