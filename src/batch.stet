@@ -91,6 +91,29 @@ fn Part.may_follow(self, earlier: Part) -> Bool {
   if self == earlier { self is :settings | :body } else { Int(self) > Int(earlier) }
 }
 
+spec fn has_open_group(steps: [Step]) -> Bool {
+  last = steps.last() else return false
+  match last.call {
+    :group(_) => true
+    :row(_, _) => has_open_group(steps[..steps.size - 1])
+    else => false
+  }
+}
+
+spec fn has_no_loose_subtotal(steps: [Step]) -> Bool {
+  every at, step in steps {
+    if step.call is :subtotal { has_open_group(steps[..at]) }
+  }
+}
+
+spec fn has_nothing_under_total(steps: [Step]) -> Bool {
+  every at, step in steps {
+    every later in at + 1..steps.size {
+      if step.call is :total { steps[later].call is :eject | :end }
+    }
+  }
+}
+
 type Parser {
   reports: List<Report> = [],
   names: Set<Text> = Set(),
@@ -101,6 +124,13 @@ type Parser {
   // batch. Signs are ignored, which keeps every total in range in every order.
   cents_left: Int = Int.max_value(),
 }
+  claim every report in @reports { has_no_loose_subtotal(report.steps) }
+  claim every report in @reports { has_nothing_under_total(report.steps) }
+  claim if @part is :settings { not @is_in_group }
+  claim if @reports.last() is some(report) and @part is :settings | :body {
+    (not @is_in_group or has_open_group(report.steps))
+      and every step in report.steps { step.call is not :total }
+  }
 
 fn Parser.begin_report(edit self, line_number: Size, text: Str) {
   (name, rest) = first_word(text)
@@ -146,6 +176,13 @@ fn Parser.add_line(edit self, line_number: Size, line: Str) {
 }
 
 pub fn parse(text: Str) -> List<Report> {
+  // Only rows come between a subtotal and its group's heading, and the total leaves no row out.
+  claim if succeeds {
+    every report in result {
+      has_no_loose_subtotal(report.steps) and has_nothing_under_total(report.steps)
+    }
+  }
+
   var parser = Parser {}
   for index, line in text.lines() {
     line_number = index + 1

@@ -1,7 +1,7 @@
 // The replacement's page breaks and carried totals.
 import ./batch { PageLength }
 import ./columns { Label, Line, Money }
-import ./entries { Entry, lines_of }
+import ./entries { Entry, all_lines, lines_of }
 
 pub type Page = List<Line>
 
@@ -19,7 +19,7 @@ spec fn entries_on(pages: [Page]) -> [Line] { pages.flat_map(page => entries_in(
 spec fn is_body(line: Line) -> Bool { is_entry(line) or line is :heading(_) }
 
 spec fn body_in(lines: [Line]) -> [Line] { lines.filter(line => is_body(line)) }
-spec fn body_on(pages: [Page]) -> [Line] { pages.flat_map(page => body_in(page)) }
+pub spec fn body_on(pages: [Page]) -> [Line] { pages.flat_map(page => body_in(page)) }
 
 spec fn has_no_lone_heading(page: [Line]) -> Bool {
   every at, line in page {
@@ -146,7 +146,7 @@ pub fn lay_out(title: Label, body: [Entry], length: PageLength) -> List<Page> us
   claim every page in result { page.size <= length }
 
   // Each group's heading is printed once, just before its first entry.
-  claim body_on(result) == body.flat_map(entry => lines_of(entry))
+  claim body_on(result) == all_lines(body)
 
   // A page is broken only if the next entry, with its heading, doesn't fit. That entry begins the
   // next page, under its own group's heading, which is "(continued)" only if the group began
@@ -170,7 +170,7 @@ pub fn lay_out(title: Label, body: [Entry], length: PageLength) -> List<Page> us
   for at, entry in body {
     invariant pager.added == body[..at]
     invariant pager.entries() == body[..at].map(each => each.line)
-    invariant pager.body() == body[..at].flat_map(each => lines_of(each))
+    invariant pager.body() == all_lines(body[..at])
 
     pager.add(entry)
   }
