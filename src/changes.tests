@@ -1,4 +1,3 @@
-import sim
 import ./samples { Sample }
 
 fn changes_in_last(reports: [Report]) -> List<ChangedPage> {
@@ -53,7 +52,30 @@ fn page_of(text: Str, number: Int) -> Text? {
   text.trim_chars("\x0c").split('\x0c').get(number - 1).map(page => copy page)
 }
 
-test "exactly the changed pages are found, and their globals are enough and all needed" (
+// Every set of globals, whether or not they were left behind. Each bit of a number picks one.
+fn all_sets() -> List<List<Global>> {
+  List.filled_by(1 << Global.all.size, bits => {
+    Global.all.filter(global => ((bits >> Int(global)) & 1) == 1)
+  })
+}
+
+// Each page's globals have to give that page, and no smaller set of any globals may.
+fn expect_fewest(report: Report, in_batch: Trace, changed: [ChangedPage]) {
+  for globals in all_sets() {
+    pages = changed.filter(page => page.globals == globals or page.globals.size > globals.size)
+    if pages.is_empty() { continue }
+
+    text = old_writer.replay(report, in_batch.found, globals)
+    for page in pages {
+      number = page.difference.number
+      expect (page_of(text, number) == page_of(in_batch.text, number)) == (page.globals == globals)
+    }
+  }
+
+  expect changed.all(page => page.globals == Global.all.filter(global => page.globals.has(global)))
+}
+
+test "exactly the changed pages are found, and their globals are the fewest that will do" (
   first: Sample,
   second: Sample,
   third: Sample,
@@ -68,12 +90,41 @@ test "exactly the changed pages are found, and their globals are enough and all 
       == (page_of(alone, number) != page_of(in_batch.text, number))
   }
 
-  if changed.is_empty() { return }
-  ChangedPage { difference, globals } = changed[Sim.below(changed.size)]
-  wrong = page_of(in_batch.text, difference.number)
-  expect page_of(old_writer.replay(reports[2], in_batch.found, globals), difference.number) == wrong
-  for dropped in globals {
-    fewer = globals.filter(global => global != dropped)
-    expect page_of(old_writer.replay(reports[2], in_batch.found, fewer), difference.number) != wrong
+  expect_fewest(reports[2], in_batch, changed)
+}
+
+test "the fewest are named even if no single global could be left out of a larger set" {
+  // The two widths cancel out in a total's line, so dropping just one of them changes the page.
+  reports = batch.parse("report a\nlabel-width 31\namount-width 15\nrow 1\nend\nreport b\ntotal")
+  in_batch = old_writer.run(reports)[1]
+  larger: List<Global> = [:label_width, :amount_width, :running_sum]
+  expect old_writer.replay(reports[1], in_batch.found, larger) == in_batch.text
+  for dropped in larger {
+    others = larger.filter(global => global != dropped)
+    expect old_writer.replay(reports[1], in_batch.found, others) != in_batch.text
+  }
+
+  expect changes_in_last(reports).map(page => page.globals) == [[:running_sum]]
+}
+
+test "the fewest are named for each page when all nine globals are left behind" {
+  earlier = "page-length 9\nlabel-width 31\namount-width 15\nnegatives brackets\ngroup G\nrow 1"
+  later = "row -1\ngroup H\nsubtotal\n" + "row 1\n".repeat(8) + "total"
+  reports = batch.parse("report a\n{earlier}\nreport b\n{later}")
+  [first, second] = old_writer.run(reports) else panic("there are two reports")
+  expect Global.all.all(global => second.found.value(global) != first.found.value(global))
+
+  changed = changes_in_last(reports)
+  expect changed.map(page => page.difference.number) == [1, 2, 3]
+  expect_fewest(reports[1], second, changed)
+}
+
+test "every set of any leftovers is a candidate, once, and smaller sets come first" {
+  sets = all_sets()
+  for leftovers in sets {
+    candidates = subsets_by_size(leftovers)
+    expected = sets.filter(set => set.all(global => leftovers.has(global)))
+    expect candidates.size == expected.size and Set.of(candidates) == Set.of(expected)
+    expect candidates.map(set => set.size).is_sorted()
   }
 }
