@@ -3,7 +3,7 @@
 // A global that was left behind may do no harm, so this experiments: it prints the report again
 // with each set of them, smallest first, until the page comes out wrong in just the same way.
 import ./batch { Report }
-import ./old_writer { Global, Trace }
+import ./old_writer { Global, OldWriter, Trace }
 
 // A page is none where the report didn't reach it.
 pub data Difference { number: Size, expected: Text?, actual: Text? }
@@ -15,6 +15,15 @@ pub data ChangedPage { difference: Difference, globals: List<Global> }
 fn split_pages(text: Str) -> List<Str> { text.split('\x0c').filter(page => page != "") }
 
 pub fn differences(expected_text: Str, actual_text: Str) -> List<Difference> {
+  // These are just the pages that differ, in order, each with both its texts.
+  spec wanted = split_pages(expected_text)
+  spec printed = split_pages(actual_text)
+  claim result.map(page => page.number - 1)
+    == range_list(0, max(wanted.size, printed.size)).filter(at => wanted.get(at) != printed.get(at))
+  claim every page in result {
+    page.expected == wanted.get(page.number - 1) and page.actual == printed.get(page.number - 1)
+  }
+
   expected = split_pages(expected_text)
   actual = split_pages(actual_text)
   var found = List<Difference>()
@@ -34,16 +43,83 @@ fn subsets_by_size(globals: [Global]) -> List<List<Global>> {
   subsets.sorted_by(subset => subset.size)
 }
 
+// Every set of one or more leftover globals, smallest first.
+fn candidates(alone: Trace, in_batch: Trace) -> List<List<Global>> {
+  claim every later in 0..result.size {
+    every earlier in 0..later { result[earlier].size <= result[later].size }
+  }
+
+  leftovers = Global.all.filter(global => in_batch.found.value(global) != alone.found.value(global))
+  subsets_by_size(leftovers)[1..]
+}
+
+spec fn has_page(text: Str, difference: Difference) -> Bool {
+  split_pages(text).get(difference.number - 1) == difference.actual
+}
+
+// A replay with just these globals gave the changed page.
+spec fn is_enough(globals: [Global], difference: Difference) -> Bool {
+  any OldWriter.replay(_, _, restored) returned answer {
+    restored == globals and answer is :ok(text) and has_page(text, difference)
+  }
+}
+
+// A replay with just these globals gave some other page, or none.
+spec fn is_ruled_out(globals: [Global], difference: Difference) -> Bool {
+  any OldWriter.replay(_, _, restored) returned answer {
+    restored == globals and answer is :ok(text) and not has_page(text, difference)
+  }
+}
+
+spec fn has_fewest(page: ChangedPage, sets: [List<Global>]) -> Bool {
+  is_enough(page.globals, page.difference) and every fewer in sets {
+    if fewer.size < page.globals.size { is_ruled_out(fewer, page.difference) }
+  }
+}
+
 // Compares what the old writer printed for a report in a batch with what it prints for it alone.
 pub fn find(report: Report, alone: Trace, in_batch: Trace) -> List<ChangedPage> {
-  leftovers = Global.all.filter(global => in_batch.found.value(global) != alone.found.value(global))
+  // Every page that differs is listed once, and no other is.
+  claim if succeeds {
+    is_permutation(result.map(page => page.difference), differences(alone.text, in_batch.text))
+  }
+
+  // A page's globals gave that page in a replay, and every smaller candidate was tried and didn't.
+  // That the candidates are all the sets of leftovers is only tested.
+  claim if succeeds {
+    every page in result { has_fewest(page, candidates(alone, in_batch)) }
+  }
+
+  // Each replay is of this report, with the values that it found in the batch.
+  claim before OldWriter.replay(calls, found, _) {
+    calls == report.steps.map(step => step.call) and found == in_batch.found
+  }
+
+  sets = candidates(alone, in_batch)
   var unexplained = differences(alone.text, in_batch.text), changed = List<ChangedPage>()
-  for globals in subsets_by_size(leftovers)[1..] {
+  spec wanted = unexplained
+  for tried, globals in sets {
+    invariant is_permutation(changed.map(page => page.difference) + unexplained, wanted)
+    invariant every page in changed { has_fewest(page, sets) }
+    invariant every each in unexplained {
+      every at in 0..tried { is_ruled_out(sets[at], each) }
+    }
+
     if unexplained.is_empty() { break }
 
     text = old_writer.replay(report, in_batch.found, globals)
     replayed = split_pages(text)
-    for difference in replace(edit unexplained, []) {
+    spec waiting = unexplained
+    for done, difference in replace(edit unexplained, []) {
+      invariant is_permutation(
+        changed.map(page => page.difference) + unexplained + waiting[done..],
+        wanted,
+      )
+      invariant every page in changed { has_fewest(page, sets) }
+      invariant every each in unexplained {
+        every at in 0..tried + 1 { is_ruled_out(sets[at], each) }
+      }
+
       if replayed.get(difference.number - 1) == difference.actual {
         changed.push(ChangedPage { difference, globals })
       } else {
