@@ -21,3 +21,12 @@ test "a cause names each call by its C function and its line in the batch" {
   expect cause(:line, "6", [Source { report: "rent", steps: steps[1..] }])
     == "    rw_line = 6\n      left by rent: rw_row at lines 2, 4-5; rw_group at line 3\n"
 }
+
+test c_function {
+  :set_page_length(6)    => "rw_set_page_length"
+  :set_label_width(1)    => "rw_set_label_width"
+  :set_amount_width(1)   => "rw_set_amount_width"
+  :set_negatives(:minus) => "rw_set_negatives"
+  :subtotal              => "rw_subtotal"
+  :total                 => "rw_total"
+}
