@@ -54,6 +54,7 @@ test refusal {
   "report a\npage-length 6"               => none
   "report a\npage-length 99999999999999999999" => (2, :bad_length)
   "report a\nlabel-width 0"               => (2, :bad_width)
+  "report a\nlabel-width wide"            => (2, :bad_width)
   "report a\namount-width 1001"           => (2, :bad_width)
   "report a\nnegatives red"               => (2, :bad_negatives)
   "report a\ngroup"                       => (2, :no_heading)
@@ -69,4 +70,61 @@ test refusal {
   "report a\nrow 92233720368547758.07"    => none
   "report a\nrow -92233720368547758.07\nrow 0.01" => (3, :too_large)
   "report a\nrow 0.01\nreport b\nrow 92233720368547758.07" => (4, :too_large)
+}
+
+fn source_of(call: Call) -> Text {
+  match call {
+    :begin(title) => "report a {title}"
+    :set_page_length(length) => "page-length {length}"
+    :set_label_width(width) => "label-width {width}"
+    :set_amount_width(width) => "amount-width {width}"
+    :set_negatives(negatives) => "negatives {negatives.name}"
+    :group(heading) => "group {heading}"
+    :row(label, amount) => "row {amount} {label}"
+    :subtotal => "subtotal"
+    :total => "total"
+    :eject => "eject"
+    :end => "end"
+  }
+}
+
+// The brackets keep spaces off the label's ends, where a batch file has no way to write them.
+fn label_from(text: Str) -> Label {
+  var label = "<"
+  for char in text.chars {
+    if not char.is_unsafe_to_print() { label.push_char(char) }
+  }
+
+  label + ">"
+}
+
+// The proofs begin at the parsed report, so they wouldn't notice a line that was lost or misread.
+test "a report that's written out reads back as the same calls, each on its own line" (
+  title: Text,
+  settings: (PageLength, Width, Width, Negatives),
+  groups: List<(Text, List<(Text, i32)>, Bool)>,
+) {
+  var calls: List<Call> = [
+    :begin(label_from(title)),
+    :set_page_length(settings.0),
+    :set_label_width(settings.1),
+    :set_amount_width(settings.2),
+    :set_negatives(settings.3),
+  ]
+  for (heading, rows, has_subtotal) in groups {
+    calls.push(:group(label_from(heading)))
+    for (label, cents) in rows { calls.push(:row(label_from(label), Money.units(cents))) }
+    if has_subtotal { calls.push(:subtotal) }
+  }
+
+  calls += [:total, :end]
+  [report] = parse(calls.map(source_of).join("\n")) else panic("there's one report")
+  expect report.title == label_from(title)
+  expect report.steps
+    == List.filled_by(calls.size, at => Step { line_number: at + 1, call: calls[at] })
+}
+
+test "an amount may be spelled in any way that gives whole cents" {
+  amount = each("10", "+10", "10.", "10.000", "1e1")
+  expect parse("report a\nrow {amount}")[0].steps[1].call == :row("", 10)
 }
