@@ -1,5 +1,7 @@
 // These tests run the real main and the real C code, on a simulated machine.
 import server/scenarios { CommandResult, run_command, write_file }
+import ./columns { Columns }
+import ./old_writer { OldWriter }
 
 const small_batch = """
   report slip
@@ -102,5 +104,33 @@ test "bad input is refused, and nothing is printed" with scenarios {
     expect run_command("print small --order bill,x")
       == refused("--order: there's no report named \"x\"")
     expect run_command("print small --order bill,bill") == refused("--order: bill is named twice")
+  })
+}
+
+test "the largest amounts are carried exactly, and add up across reports" with scenarios {
+  with_tool(() => {
+    rows = "row -92233720368547758.06\nrow 0\nrow 0\nsubtotal\n"
+    write_file("large", "report a\npage-length 6\ngroup G\n{rows}end\nreport b\nrow -0.01\ntotal")
+    printed = run_command("print large")
+    expect printed.exit_code == 0
+    for label in ["Carried forward", "Brought forward"] {
+      expect printed.stdout.contains("{label.pad_end(32)} -92,233,720,368,547,758.06\n")
+    }
+
+    compared = run_command("compare large")
+    expect compared.exit_code == 1
+    expect compared.stdout.contains("here  |{"Total".pad_end(32)} -92,233,720,368,547,758.07\n")
+  })
+}
+
+test "a C call that doesn't answer stops the command with exit code 4" with scenarios {
+  with_tool(() => {
+    unanswered = CommandResult { exit_code: 4, stderr: "reports: the C code didn't answer\n" }
+    Columns.format.answer_next(:malformed)
+    expect run_command("print small") == unanswered
+    OldWriter.run.answer_next(:malformed)
+    expect run_command("print small --old") == unanswered
+    OldWriter.replay.answer_next(:malformed)
+    expect run_command("compare small") == unanswered
   })
 }

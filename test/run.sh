@@ -76,5 +76,13 @@ expect_text out 'left by slip: rw_row at line 2'
 expect_exit 2 "$PROGRAM" print missing
 expect_text err 'no such file or folder'
 
+# Output that's lost is never taken for success, or for a changed page.
+if [ -c /dev/full ]; then
+  for command in print compare; do
+    expect_exit 3 sh -c '"$PROGRAM" "$1" pair > /dev/full' sh $command
+    expect_text err 'the output is incomplete'
+  done
+fi
+
 expect_exit 0 "$PROGRAM" --help
 expect_text out usage
