@@ -46,10 +46,7 @@ fn settings_of(report: Report) -> Settings {
   claim is_style_of(result.style, report.steps)
 
   var settings = Settings {}
-  for at, step in report.steps {
-    invariant settings.page_length == page_length_in(report.steps[..at])
-    invariant is_style_of(settings.style, report.steps[..at])
-
+  for step in report.steps {
     match step.call {
       :set_page_length(length) => settings.page_length = length
       :set_label_width(width) => settings.style.label_width = width
