@@ -12,20 +12,23 @@
 2. A heading is never left alone at the foot of a page.
 3. The total carried forward exactly matches the total brought forward on the next page, and it's the
    sum of the rows printed so far.
-4. No row is lost, repeated or moved by a page break, and no page is longer than the paper.
+4. No row or heading is lost, repeated or moved. No page is longer than the paper, or is broken while
+   its next line, with any heading, still fits.
 5. The replacement's columns look just as the old writer's do.
 6. Every page that an earlier report changed is reported, with the earlier calls behind it, and a
-   report whose leftovers made no difference isn't blamed.
+   report whose leftovers made no difference isn't blamed. No fewer globals than those named give the page.
+7. In the replacement, a subtotal is the sum of its group's rows, and the total is the sum of all rows.
 
 ## Other rules
 - The last line of every page is kept for the carried total, even on the last page, as in the old writer.
 - A group that runs over has its heading repeated, with "(continued)".
-- In the replacement, a group with no rows and no subtotal prints "(no entries)", a subtotal covers
-  only its own group, and the last page is fed out even with no `end`.
+- In the replacement, a group with no rows and no subtotal prints "(no entries)", and the last page
+  is fed out even with no `end`.
 - A report with no body and no total prints nothing. Its title, if left out, is its name.
 - Text that's too wide for its column pushes the line out, and is never cut.
 - A page is at least 6 lines, a width is 1 to 1000, and an amount has at most two decimal places. A
   batch's amounts, without their signs, must add up to no more than the old writer's 64 bits of cents.
+- An amount may also be spelled as `+10`, `10.`, `10.000` or `1e1`, if it comes to whole cents.
 - Report names are unique and have no comma. An order names each report at most once.
 - A batch or an order with a mistake in it is refused before anything is printed.
 - `compare` counts a report's pages from the first sheet that it prints on, whatever number is printed

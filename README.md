@@ -48,22 +48,44 @@ report's lines come in the order below, and all but the first are optional.
 | `end` or `eject` | Feeds out the page. In the old writer, only `end` restarts the page numbers. |
 
 ## What's proved, and what's tested
-These are proved of the replacement's page breaking (src/pages.stet), for any entries and any page
-length. An entry is a row, a subtotal, a total, or the "(no entries)" of an empty group.
+### The replacement
+The proofs begin at a report's calls, as parsed, and stop at the call to the C formatter. They hold for
+any report and any page length. An entry is a row, a subtotal, a total, or an empty group's
+"(no entries)".
+- Every heading, row, subtotal and total is on the pages once, in order, and each row is in its own
+  group. Only an empty group says "(no entries)".
+- A subtotal is the exact sum of its group's rows, and the total is that of all the report's rows.
 - A heading always has an entry right under it, on the same page.
 - At every page break, the total carried forward and the total brought forward are both the exact sum
   of the rows so far.
-- No entry is lost, repeated or moved, and no page is longer than its page length.
+- No page is longer than its page length, and a page is broken only if the next entry, with its heading,
+  wouldn't fit above the carried total.
+- A group that runs over has its own heading repeated as "(continued)", and no other page has one.
+- Pages have the report's title, are numbered from 1, and have no other lines.
+- The formatter is called once for a report, with pages and settings that depend on that report alone,
+  and its answer is the report's text.
 
-The compiler also checks that page breaking can reach nothing but its arguments.
-
-The rest is only tested, mostly on generated reports and with the real C code:
+These are only tested, mostly on generated reports and with the real C code:
 - A report's printed text is identical whatever came before it. The C formatter still has globals, so
-  it gets a new process for each report.
-- Reading a batch, turning it into entries, subtotals, totals, page numbers, and which headings appear.
+  it gets a new process for each report. test/run.sh tries each of them on the built program.
+- Reading a batch's lines as the right calls, and refusing amounts that would overflow. Sums are also
+  checked for overflow as they run.
 - Turning pages into text, which matches the old writer's for a tidy report with no stranded heading.
-- `compare` finds every changed page, and the globals and calls behind it. That the named globals
-  reproduce the page is also checked on every run.
+- Choosing the reports for `--order`, writing their text out, and the exit codes.
+
+### `compare`
+These are proved of the search for one report's changed pages, whatever the C code answers:
+- Each page that differs from the report printed alone is listed once, and no other page is.
+- A page's named globals gave that very page in a replay, and every smaller candidate set was replayed
+  and didn't.
+
+That some set gives each changed page is checked on every run, and the program stops if none does.
+
+These are only tested:
+- The candidates are all the sets of leftovers, so the named globals are the fewest. On generated
+  batches, each changed page is tried with every smaller set of the nine globals.
+- Running and replaying the old writer, and splitting its text into pages.
+- Following a global back to its calls, choosing the orders, and putting the findings into words.
 
 ## Speed
 A million rows print in about a second. `compare` takes about 10 seconds for 50 reports of 100 rows,

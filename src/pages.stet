@@ -76,6 +76,8 @@ type Pager {
   finished: List<Page> = [],
   page: Page,
   total: Money = 0,
+
+  // Lets a claim name the entry that each break was made for.
   added: ProofOnly<List<Entry>> = proof_only([]),
 }
   claim every page in @finished { page.size <= @length and has_no_lone_heading(page) }
