@@ -13,7 +13,7 @@
 3. The total carried forward exactly matches the total brought forward on the next page, and it's the
    sum of the rows printed so far.
 4. No row or heading is lost, repeated or moved. No page is longer than the paper, or is broken while
-   its next line, with any heading, still fits.
+   its next line, with any heading, still fits above the carried total.
 5. The replacement's columns look just as the old writer's do.
 6. Every page that an earlier report changed is reported, with the earlier calls behind it, and a
    report whose leftovers made no difference isn't blamed. No fewer globals than those named give the page.

@@ -79,6 +79,11 @@ spec fn has_fewest(page: ChangedPage, sets: [List<Global>]) -> Bool {
 
 // Compares what the old writer printed for a report in a batch with what it prints for it alone.
 pub fn find(report: Report, alone: Trace, in_batch: Trace) -> List<ChangedPage> {
+  // It fails only if a replay went unanswered.
+  claim if fails {
+    any OldWriter.replay(_, _, _) returned answer { answer is not :ok(_) }
+  }
+
   // Every page that differs is listed once, and no other is.
   claim if succeeds {
     is_permutation(result.map(page => page.difference), differences(alone.text, in_batch.text))
