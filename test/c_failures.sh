@@ -26,5 +26,9 @@ expect_no_answer() {
     fail "exit code 4 and no output"
 }
 
-run_within 16 print
-expect_no_answer
+for command in print 'print --old' compare; do
+  for megabytes in 12 16; do
+    run_within $megabytes "$command"
+    expect_no_answer
+  done
+done
