@@ -33,7 +33,7 @@ page, and follows them back to their lines in the batch file. It also lists any 
 writers print differently even alone, as when the old one strands a heading.
 
 The exit code is 1 if an order changed a page, 2 for bad input, 3 if output was lost, and 4 if the C
-code didn't answer.
+code didn't answer, as when it crashes or runs out of memory.
 
 ## A batch file
 Each line is one call to the old writer. Blank lines, and those that begin with #, are skipped. A

@@ -34,5 +34,5 @@ pub type Line =
 
 pub port Columns {
   // Ends each page with a form feed.
-  format(style: Style, pages: [List<Line>]) readonly within forever -> Text
+  format(style: Style, pages: [List<Line>]) within forever -> Text
 }

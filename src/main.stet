@@ -4,9 +4,11 @@ import cli
 import io
 import system
 import ./batch { Report }
+import ./columns { Columns }
 import ./comparison { Comparison, Order }
+import ./crashes
 import ./new_writer
-import ./old_writer
+import ./old_writer { OldWriter }
 
 // Prints batches of reports, and finds which report spoils another in the old C writer.
 data Options { command: Command }
@@ -87,9 +89,11 @@ fn compare(file: cli.File, options: Compare) -> u8 {
 }
 
 fn run(command: Command) -> u8 {
-  match command {
-    :print(file, options) => print(file, options)
-    :compare(file, options) => compare(file, options)
+  with Columns, OldWriter = crashes.Contained {} {
+    match command {
+      :print(file, options) => print(file, options)
+      :compare(file, options) => compare(file, options)
+    }
   }
 }
 

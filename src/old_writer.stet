@@ -48,10 +48,10 @@ pub fn Globals.value(self, global: Global) -> Text {
 pub data Trace { text: Text, found: Globals, after_each_call: List<Counters>, left: Globals }
 
 pub port OldWriter {
-  run(reports: [List<Call>]) readonly within forever -> List<Trace>
+  run(reports: [List<Call>]) within forever -> List<Trace>
 
   // Sets just the `restored` globals to their values in `found`, and then makes the calls.
-  replay(calls: [Call], found: Globals, restored: [Global]) readonly within forever -> Text
+  replay(calls: [Call], found: Globals, restored: [Global]) within forever -> Text
 }
 
 fn calls_of(report: Report) -> List<Call> { report.steps.map(step => step.call) }

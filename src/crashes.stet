@@ -1,0 +1,24 @@
+// A crash in the C code is a panic of the call. This provider stands in front of the C code, and
+// turns that into a call with no answer. A panic anywhere else is still a panic.
+import tasks
+import ./batch { Call }
+import ./columns { Columns, Line, Style }
+import ./old_writer { Global, Globals, OldWriter }
+
+pub data Contained {}
+
+pub Contained is Columns {
+  fn format(self, style: Style, pages: [List<Line>]) -> Columns.format {
+    tasks.isolated(() => Columns.format(style, pages)) catch _ { :malformed }
+  }
+}
+
+pub Contained is OldWriter {
+  fn run(self, reports: [List<Call>]) -> OldWriter.run {
+    tasks.isolated(() => OldWriter.run(reports)) catch _ { :malformed }
+  }
+
+  fn replay(self, calls: [Call], found: Globals, restored: [Global]) -> OldWriter.replay {
+    tasks.isolated(() => OldWriter.replay(calls, found, restored)) catch _ { :malformed }
+  }
+}
