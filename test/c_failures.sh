@@ -32,3 +32,7 @@ for command in print 'print --old' compare; do
     expect_no_answer
   done
 done
+
+# Here the memory runs out partway through the text.
+run_within 18 print
+expect_no_answer
