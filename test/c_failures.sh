@@ -26,13 +26,26 @@ expect_no_answer() {
     fail "exit code 4 and no output"
 }
 
+expect_whole() {
+  [ "$code" = 0 ] && cmp -s whole out || fail "exit code 0 and the whole output"
+}
+
+# Wherever the memory runs out, a command prints what it would with no limit, or says that it can't.
 for command in print 'print --old' compare; do
-  for megabytes in 12 16; do
+  "$PROGRAM" $command batch > whole
+
+  # The text is too long to be an answer.
+  for megabytes in 12 14 16 18; do
     run_within $megabytes "$command"
     expect_no_answer
   done
-done
 
-# Here the memory runs out partway through the text.
-run_within 18 print
-expect_no_answer
+  # Whether these are enough depends on the C library.
+  for megabytes in 20 22 24 28 32 36 40; do
+    run_within $megabytes "$command"
+    if [ "$code" = 0 ]; then expect_whole; else expect_no_answer; fi
+  done
+
+  run_within 400 "$command"
+  expect_whole
+done
