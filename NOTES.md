@@ -18,6 +18,7 @@
 6. Every page that an earlier report changed is reported, with the earlier calls behind it, and a
    report whose leftovers made no difference isn't blamed. No fewer globals than those named give the page.
 7. In the replacement, a subtotal is the sum of its group's rows, and the total is the sum of all rows.
+8. Output that was cut short never ends with exit code 0 or 1.
 
 ## Other rules
 - The last line of every page is kept for the carried total, even on the last page, as in the old writer.

@@ -6,7 +6,7 @@ formatting, and takes over page breaks and carried totals, with separate state f
 also finds which earlier calls spoiled a page in the old writer.
 
 ## Running it
-`stet build` writes tmp/main, and needs a C compiler. Keep tmp/main.foreign beside the program.
+`stet build` writes tmp/main, and needs Linux and a C compiler. Keep tmp/main.foreign beside the program.
 
     tmp/main print examples/month-end.batch
     tmp/main print examples/month-end.batch --old --order rent,statement

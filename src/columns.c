@@ -1,8 +1,8 @@
 // The C side of columns.stet. It links the old formatter, and none of the old page breaking.
-// files: legacy/columns.c legacy/columns.h
-// cc: -Ilegacy legacy/columns.c
-#include <stdlib.h>
+// files: legacy/columns.c legacy/columns.h src/capture.h
+// cc: -D_GNU_SOURCE -Isrc -Ilegacy legacy/columns.c
 #include "stet.h"
+#include "capture.h"
 #include "columns.h"
 
 static void put_line(FILE *out, Line line) {
@@ -29,18 +29,11 @@ static Text columns_format(Style style, LineListList pages) {
     rw_negatives = style.negatives.value == Negatives_brackets ? RW_BRACKETS : RW_MINUS;
   }
 
-  char *printed;
-  size_t size;
-  FILE *out = open_memstream(&printed, &size);
-  if (!out) abort();
-
+  Capture capture;
+  FILE *out = begin_capture(&capture);
   for (size_t page = 0; page < pages.size; page++) {
     for (size_t at = 0; at < pages.data[page].size; at++) put_line(out, pages.data[page].data[at]);
     putc('\f', out);
   }
-  if (ferror(out) || fclose(out) != 0) abort();
-
-  Text text = stet_text(printed, size);
-  free(printed);
-  return text;
+  return end_capture(&capture);
 }

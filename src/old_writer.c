@@ -1,25 +1,11 @@
 // The C side of old_writer.stet.
-// files: legacy
-// cc: -Ilegacy legacy/writer.c legacy/columns.c
+// files: legacy src/capture.h
+// cc: -D_GNU_SOURCE -Isrc -Ilegacy legacy/writer.c legacy/columns.c
 #include <stdlib.h>
 #include <string.h>
 #include "stet.h"
+#include "capture.h"
 #include "writer.h"
-
-static char *printed;
-static size_t printed_size;
-
-static void open_output(void) {
-  rw_out = open_memstream(&printed, &printed_size);
-  if (!rw_out) abort();
-}
-
-static Text close_output(void) {
-  if (ferror(rw_out) || fclose(rw_out) != 0) abort();
-  Text text = stet_text(printed, printed_size);
-  free(printed);
-  return text;
-}
 
 static int to_old_style(Negatives negatives) {
   return negatives == Negatives_brackets ? RW_BRACKETS : RW_MINUS;
@@ -83,12 +69,13 @@ static void restore(Global global, Globals found) {
 
 static Trace run_report(CallList calls) {
   Trace trace = {.found = read_globals()};
-  open_output();
+  Capture capture;
+  rw_out = begin_capture(&capture);
   for (size_t at = 0; at < calls.size; at++) {
     make_call(calls.data[at]);
     stet_push(&trace.after_each_call, read_counters());
   }
-  trace.text = close_output();
+  trace.text = end_capture(&capture);
   trace.left = read_globals();
   return trace;
 }
@@ -101,7 +88,8 @@ static TraceList old_writer_run(CallListList reports) {
 
 static Text old_writer_replay(CallList calls, Globals found, GlobalList restored) {
   for (size_t at = 0; at < restored.size; at++) restore(restored.data[at], found);
-  open_output();
+  Capture capture;
+  rw_out = begin_capture(&capture);
   for (size_t at = 0; at < calls.size; at++) make_call(calls.data[at]);
-  return close_output();
+  return end_capture(&capture);
 }
