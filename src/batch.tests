@@ -128,3 +128,7 @@ test "an amount may be spelled in any way that gives whole cents" {
   amount = each("10", "+10", "10.", "10.000", "1e1")
   expect parse("report a\nrow {amount}")[0].steps[1].call == :row("", 10)
 }
+
+test "a batch whose lines end with a bare CR isn't taken for one long comment" {
+  expect refusal("# Month end\rreport a\rrow 1\rtotal\r") == (1, :unprintable)
+}
