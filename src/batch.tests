@@ -132,3 +132,15 @@ test "an amount may be spelled in any way that gives whole cents" {
 test "a batch whose lines end with a bare CR isn't taken for one long comment" {
   expect refusal("# Month end\rreport a\rrow 1\rtotal\r") == (1, :unprintable)
 }
+
+// These are all of Unicode's line endings. An editor may show a new line after any of them.
+test "no line is lost, however the one above it ends" {
+  ending = each("\n", "\r\n", "\r", "\x0b", "\x0c", "\u{85}", "\u{2028}", "\u{2029}")
+  above = each("# A comment", "#\twith a tab", "report b", "label-width 9", "group G", "row 1 x")
+  text = "report a\n{above}{ending}row 5 Rent"
+  if ending.ends_with("\n") {
+    expect parse(text).flat_map(report => report.steps).last()?.call == :row("Rent", 5)
+  } else {
+    expect refusal(text) == (2, :unprintable)
+  }
+}
