@@ -30,6 +30,7 @@
 - A page is at least 6 lines, a width is 1 to 1000, and an amount has at most two decimal places. A
   batch's amounts, without their signs, must add up to no more than the old writer's 64 bits of cents.
 - An amount may also be spelled as `+10`, `10.`, `10.000` or `1e1`, if it comes to whole cents.
+- A line ends with LF or CR LF. Any other line ending within a line is refused, even in a comment.
 - Report names are unique and have no comma. An order names each report at most once.
 - A batch or an order with a mistake in it is refused before anything is printed.
 - `compare` counts a report's pages from the first sheet that it prints on, whatever number is printed

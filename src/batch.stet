@@ -163,8 +163,13 @@ fn Parser.add_step(edit self, take step: Step) {
   @reports[@reports.size - 1].steps.push(step)
 }
 
+// These don't end a line here, but an editor may show what follows as a line of its own.
+fn has_hidden_line(line: Str) -> Bool {
+  line.chars.any(char => char is '\r' | '\x0b' | '\x0c' | '\u{85}' | '\u{2028}' | '\u{2029}')
+}
+
 fn Parser.add_line(edit self, line_number: Size, line: Str) {
-  if line.is_empty() or line.starts_with("#") { return }
+  if line.is_empty() or (line.starts_with("#") and not has_hidden_line(line)) { return }
   if not columns.is_printable(line) { fail Problem.unprintable }
 
   (word, rest) = first_word(line)
