@@ -100,3 +100,18 @@ fn blamed_in(summary: Str) -> Set<Text> {
 
   blamed
 }
+
+test "a group that's left open is blamed for the subtotal that it lets a tidy report spoil" {
+  reports = batch.parse(
+    "report open\ngroup G\nend\nreport tidy\nrow 5\ntotal\nend\nreport bill\ngroup H\nsubtotal"
+  )
+  var comparison = Comparison(reports)
+  expect comparison.try_order([0, 2]) == "" and comparison.try_order([1, 2]) == ""
+  text = comparison.try_order([0, 1, 2])
+  expect comparison.summary().contains("bill is spoiled by open, through rw_group_sum\n")
+  expect text.ends_with(
+    "    rw_group_sum = 5.00\n"
+      + "      left by open: rw_group at line 2\n"
+      + "      left by tidy: rw_row at line 5\n\n"
+  )
+}
