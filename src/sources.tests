@@ -73,3 +73,47 @@ test "the calls that are named account for the whole value" (
     }
   }
 }
+
+// Returns just the reports that are named, without any rows that aren't.
+fn named_in(reports: [Report], sources: [Source]) -> List<Report> {
+  sources.map(source => {
+    report = reports.first_where(each => each.name == source.report) else panic("it's in the batch")
+    steps = report.steps.filter(step => step.call is not :row(_, _) or source.steps.has(step))
+    Report { ..report, steps }
+  })
+}
+
+fn expect_no_culprit_is_missing(reports: [Report]) {
+  runs = old_writer.run(reports)
+  for global in Global.all {
+    left = runs[runs.size - 1].left.value(global)
+    fresh = runs[0].found.value(global)
+    if left == fresh { continue }
+
+    reruns = old_writer.run(named_in(reports, find(global, reports, runs)))
+    left_again = reruns[reruns.size - 1].left.value(global)
+    expect left_again != fresh
+
+    // How far a position moves also depends on the page length, and on where the report began.
+    expect left_again == left or global is :line | :page
+  }
+}
+
+test "the reports that are named leave the global behind with no help from the others" (
+  first: Sample,
+  second: Sample,
+  third: Sample,
+) {
+  reports = samples.reports([first, second, third])
+  for count in 2..=3 { expect_no_culprit_is_missing(reports[..count]) }
+}
+
+test "no culprit is missing, however three reports open, fill and close their groups" {
+  bodies = ["group G", "row 1", "row -1\ntotal", "row 1\ngroup G\nrow 2", "group G\nsubtotal"]
+  var text = ""
+  for name in ["a", "b", "c"] {
+    text.add("report {name}\n{bodies[each(0..bodies.size)]}\nend\n")
+  }
+
+  expect_no_culprit_is_missing(batch.parse(text))
+}
