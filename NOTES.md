@@ -6,6 +6,8 @@
 - Is a heading "alone" if just one line is under it? Here it isn't: one line is enough.
 - Which "different orders"? Here, every ordered pair and the whole batch both ways, or those that the
   user gives. A fault that needs three reports in some other order shows only with `--order`.
+- Should a wrong page number or line position also be blamed on the report whose page length moved it?
+  Here it's blamed only on the report that left it uncleared, since an `end` there cures it.
 
 ## Rules that must always hold
 1. In the replacement, a report is identical whatever was printed before it.
@@ -39,5 +41,7 @@
 - If two sets of globals explain a page and are equally small, just one is named.
 - A setting or a heading is blamed on the last call that set it. A sum or a position is blamed on each
   call that moved it since it was last cleared, leaving out any report whose amounts cancel.
-- Blame goes back one step. If A's page length changes how many pages B leaves in the page number, a
-  later report's page number is blamed on B, and B's own changed pages on A.
+- If rows went into the subtotal because an earlier report left its group open, that `group` line is
+  blamed along with them.
+- Otherwise, blame goes back one step. If A's page length changes how many pages B leaves in the page
+  number, a later report's page number is blamed on B, and B's own changed pages on A.

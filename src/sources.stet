@@ -45,22 +45,43 @@ fn contribution(global: Global, report: Report, run: Trace) -> Contribution {
   found
 }
 
+// Rows above a report's first heading move the subtotal only if an earlier report left a group
+// open.
+fn adds_to_earlier_group(report: Report, run: Trace) -> Bool {
+  end = report.steps.find_where(step => step.call is :group(_)) else report.steps.size
+  run.after_each_call[..end].last() is some(after)
+    and after.group_sum != run.found.counters.group_sum
+}
+
 // Returns where the value that these reports left came from, earliest first. `runs` has a trace
 // for each of them, from the start of the batch.
 pub fn find(global: Global, reports: [Report], runs: [Trace]) -> List<Source> {
-  var sources = List<Source>()
+  var sources = List<Source>(), seeks_value = true, seeks_open_group = false
   for at, run in reverse runs {
     left = run.left.value(global)
-    if left == runs[0].found.value(global) { break }
+    if left == runs[0].found.value(global) { seeks_value = false }
+    if not (seeks_value or seeks_open_group) { break }
 
-    Contribution { steps, starts_afresh } = contribution(global, reports[at], run)
-
-    // A report whose amounts cancel out has only passed the value on.
-    if starts_afresh or left != run.found.value(global) {
-      sources.push(Source { report: reports[at].name, steps })
+    report = reports[at]
+    var steps = List<Step>()
+    if seeks_open_group {
+      steps = contribution(:heading, report, run).steps
+      seeks_open_group = steps.is_empty()
     }
 
-    if starts_afresh { break }
+    if seeks_value {
+      own = contribution(global, report, run)
+      if own.starts_afresh {
+        steps += own.steps
+        seeks_value = false
+      } else if left != run.found.value(global) {  // Amounts that cancel out only pass a value on.
+        steps += own.steps
+        if global is :group_sum and adds_to_earlier_group(report, run) { seeks_open_group = true }
+      }
+    }
+
+    steps.sort_by(step => step.line_number)
+    if not steps.is_empty() { sources.push(Source { report: report.name, steps }) }
   }
 
   sources.reversed()

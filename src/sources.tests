@@ -20,7 +20,7 @@ test "a setting or a heading comes from the last call that set it" {
 test "a sum comes from the rows since it was cleared" {
   expect behind(:running_sum, "report a; row 1; row 0; report b; row 2; row 3") == "a[2] b[5, 6]"
   expect behind(:running_sum, "report a; row 1; report b; total; report c; row 2") == "c[6]"
-  expect behind(:group_sum, "report a; row 1; group G; row 2; report b; row 3") == "a[4] b[6]"
+  expect behind(:group_sum, "report a; row 1; group G; row 2; report b; row 3") == "a[3, 4] b[6]"
   expect behind(:group_sum, "report a; group G; row 2; report b; group G; subtotal; group H; row 2")
     == "b[8]"
 }
@@ -28,6 +28,17 @@ test "a sum comes from the rows since it was cleared" {
 test "amounts that cancel out aren't blamed, and don't hide what came before" {
   expect behind(:running_sum, "report a; row 5; report b; row -5; row 5") == "a[2]"
   expect behind(:running_sum, "report a; row 5; report b; row -5; report c; row 1") == "c[6]"
+}
+
+test "a group that's left open is blamed only if it let later rows into the subtotal" {
+  open = "report a; group G; group H; end"
+  expect behind(:group_sum, "{open}; report b; end; report c; row 1; report d; row 1")
+    == "a[3] c[8] d[10]"
+  expect behind(:group_sum, "{open}; report b; group I; report c; row 1") == "b[6] c[8]"
+  expect behind(:group_sum, "{open}; report b; group I; row 1") == "b[7]"
+  expect behind(:group_sum, "{open}; report b; row 1; row -1; group I; row 1") == "b[6, 7, 9]"
+  expect behind(:group_sum, "{open}; report b; row 1; group I; subtotal; group J; row 1") == "b[10]"
+  expect behind(:running_sum, "{open}; report b; row 1") == "b[6]"
 }
 
 test "a position comes from the calls that began pages or filled the last one" {
@@ -56,7 +67,10 @@ test "the calls that are named account for the whole value" (
     steps = find(global, reports, runs).flat_map(source => source.steps)
     expect steps.is_empty() == (left.value(global) == runs[0].found.value(global))
     match global {
-      :group_sum => expect steps.sum(amount_of) == left.counters.group_sum
+      :group_sum => {
+        rows = steps.filter(step => step.call is not :group(_))
+        expect rows.sum(amount_of) == left.counters.group_sum
+      }
       :running_sum => expect steps.sum(amount_of) == left.counters.running_sum
       :page => expect steps.size == left.counters.page
       :line => {
