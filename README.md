@@ -71,7 +71,8 @@ These are only tested, mostly on generated reports and with the real C code:
 - Reading a batch's lines as the right calls, and refusing amounts that would overflow. Sums are also
   checked for overflow as they run.
 - Turning pages into text, which matches the old writer's for a tidy report with no stranded heading.
-- Choosing the reports for `--order`, writing their text out, and the exit codes.
+- Choosing the reports for `--order`, writing their text out, and the exit codes. test/c_failures.sh
+  runs the C code out of memory under each command.
 
 ### `compare`
 These are proved of the search for one report's changed pages, whatever the C code answers:
@@ -85,9 +86,13 @@ These are only tested:
 - The candidates are all the sets of leftovers, so the named globals are the fewest. On generated
   batches, each changed page is tried with every smaller set of the nine globals.
 - Running and replaying the old writer, and splitting its text into pages.
-- Following a global back to its calls, choosing the orders, and putting the findings into words.
+- Following a global back to its calls. The reports that are named are run by themselves, and have to
+  leave that global behind again.
+- Choosing the orders, and putting the findings into words.
 
 ## Speed
 A million rows print in about a second. `compare` takes about 10 seconds for 50 reports of 100 rows,
 and the number of pairs grows with the square of the reports. Each leftover global can double a
 report's replays: a million rows after one leftover take 6 seconds, and 50,000 after all nine take 40.
+If no report clears a sum or a page number, each is blamed on all before it: one order of 1,000 such
+reports prints 40 MB.
