@@ -71,6 +71,7 @@ These are only tested, mostly on generated reports and with the real C code:
 - Reading a batch's lines as the right calls, and refusing amounts that would overflow. Sums are also
   checked for overflow as they run.
 - Turning pages into text, which matches the old writer's for a tidy report with no stranded heading.
+- Passing each call to the C code, and its answer back, through src/crashes.stet.
 - Choosing the reports for `--order`, writing their text out, and the exit codes. test/c_failures.sh
   runs the C code out of memory under each command.
 
@@ -86,8 +87,8 @@ These are only tested:
 - The candidates are all the sets of leftovers, so the named globals are the fewest. On generated
   batches, each changed page is tried with every smaller set of the nine globals.
 - Running and replaying the old writer, and splitting its text into pages.
-- Following a global back to its calls. The reports that are named are run by themselves, and have to
-  leave that global behind again.
+- Following a global back to its calls. The reports that are named are run by themselves, with just
+  their named rows, and have to leave that global behind again.
 - Choosing the orders, and putting the findings into words.
 
 ## Speed
