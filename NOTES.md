@@ -1,13 +1,9 @@
 # Notes
 
 ## Open questions about the spec
-- The spec gives no input, page layout or old source, so all three are this project's own. If the real
-  C writer turns up, it goes in legacy/, and the list of globals that are watched has to follow it.
-- Is a heading "alone" if just one line is under it? Here it isn't: one line is enough.
-- Which "different orders"? Here, every ordered pair and the whole batch both ways, or those that the
-  user gives. A fault that needs three reports in some other order shows only with `--order`.
-- Should a wrong page number or line position also be blamed on the report whose page length moved it?
-  Here it's blamed only on the report that left it uncleared, since an `end` there cures it.
+- Does `reset rw_heading` clear the effect of a `group` line that has already let a later report's rows
+  into the subtotal? Here it doesn't: that sum is still there, so the line is blamed for rw_group_sum
+  until the sum is cleared. It's no longer blamed for rw_heading.
 
 ## Rules that must always hold
 1. In the replacement, a report is identical whatever was printed before it.
@@ -21,8 +17,17 @@
    report whose leftovers made no difference isn't blamed. No fewer globals than those named give the page.
 7. In the replacement, a subtotal is the sum of its group's rows, and the total is the sum of all rows.
 8. Output that was cut short never ends with exit code 0 or 1.
+9. A reset puts one global back to its starting value and prints nothing, and the replacement ignores
+   it. No global's value is blamed on a call whose effect a reset has cleared.
+10. In a batch that `mend` has edited, no order of any number of reports changes a page in the old
+    writer, and `mend` finds nothing more to mend.
+11. Mending changes nothing that the replacement prints. It changes nothing that the old writer prints
+    for a report alone, except to add a missing last form feed.
+12. Every edit is needed: without it, its report still leaves a global behind.
+13. `mend --edited` keeps every byte of the batch that it doesn't mend, and writes no file.
 
 ## Other rules
+- The batch format, the page layout and the old writer's source are settled. Nothing in legacy/ is mended.
 - The last line of every page is kept for the carried total, even on the last page, as in the old writer.
 - A group that runs over has its heading repeated, with "(continued)".
 - In the replacement, a group with no rows and no subtotal prints "(no entries)", and the last page
@@ -45,3 +50,11 @@
   blamed along with them.
 - Otherwise, blame goes back one step. If A's page length changes how many pages B leaves in the page
   number, a later report's page number is blamed on B, and B's own changed pages on A.
+- A report needs mending if, printed alone, it leaves any of the nine globals off its starting value.
+  So a setting that's set to its default needs no reset, and nor do amounts that cancel.
+- `mend` gives a report's `end` first, and then its resets, in the order that README.md lists them. An
+  added `end` goes after the last call that isn't a reset, and an added reset after the last call.
+- A spoils B if `compare --order A,B` finds a changed page. `mend` lists the report that spoils the
+  most first. Ties, and the names of the spoiled reports, go in batch order.
+- A line that `mend --edited` adds isn't indented, and ends as the batch's first line does. A last line
+  with no ending gets that ending only if a line is added after it.
