@@ -46,6 +46,7 @@ report's lines come in the order below, and all but the first are optional.
 | `group HEADING`, `row AMOUNT LABEL`, `subtotal` | The body. A subtotal closes its group. |
 | `total` | Prints the sum of all the rows. |
 | `end` or `eject` | Feeds out the page. In the old writer, only `end` restarts the page numbers. |
+| `reset GLOBAL` | In the old writer, puts one global back to its starting value: `rw_page_length`, `rw_label_width`, `rw_amount_width`, `rw_negatives`, `rw_heading`, `rw_group_sum` or `rw_running_sum`. Any number may come last. The replacement ignores them. |
 
 ## What's proved, and what's tested
 ### The replacement

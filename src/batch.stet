@@ -1,8 +1,12 @@
 // Reads a batch file. Each of its lines stands for one call to the old writer.
 import ./columns { Label, Money, Negatives, Width }
+import ./old_writer { Global }
 
 // Six lines hold a title, its rule, both carried totals, a heading and one line under that.
 pub type PageLength = Int where it >= 6
+
+// The line position and the page number have no reset, since `end` clears them.
+pub type Resettable = Global where it is not :line | :page
 
 pub type Call =
   | begin(title: Label)
@@ -16,13 +20,14 @@ pub type Call =
   | total
   | eject
   | end
+  | reset(Resettable)
 
 pub data Step { line_number: Size, call: Call }
 pub data Report { name: Text, title: Label, steps: List<Step> }
 
 pub table Problem | message: Str {
   unprintable     | "the line has a tab or another control character"
-  unknown_word    | "expected report, a setting, group, row, subtotal, total, eject or end"
+  unknown_word    | "expected report, a setting, group, row, subtotal, total, eject, end or reset"
   no_report       | "expected `report NAME TITLE` first"
   bad_name        | "a report needs a name, with no comma in it"
   repeated_name   | "another report has this name"
@@ -31,8 +36,10 @@ pub table Problem | message: Str {
   bad_negatives   | "expected minus or brackets"
   no_heading      | "a group needs a heading"
   bad_amount      | "expected an amount with at most two decimal places, such as -12.50"
+  bad_global      | "expected rw_page_length, rw_label_width, rw_amount_width, rw_negatives, rw_heading, rw_group_sum or rw_running_sum"
   extra_words     | "nothing may follow this word"
   out_of_order    | "a report has its settings, then groups and rows, then one total, then eject or end"
+  under_reset     | "only another reset may follow a reset in its report"
   no_group        | "a subtotal needs an open group"
   too_large       | "the batch's amounts add up to more than the old writer can hold"
 }
@@ -50,6 +57,12 @@ fn parse_label(text: Str) -> Label { Label.of(text) else fail Problem.unprintabl
 fn parse_width(text: Str) -> Width {
   number = text.parse_digits(10) else fail Problem.bad_width
   Width.of(number) else fail Problem.bad_width
+}
+
+fn parse_global(text: Str) -> Resettable {
+  name = text.strip_prefix("rw_") else fail Problem.bad_global
+  global = Global.from_name(name) else fail Problem.bad_global
+  Resettable.of(global) else fail Problem.bad_global
 }
 
 fn parse_call(word: Str, rest: Str) -> Call {
@@ -72,12 +85,13 @@ fn parse_call(word: Str, rest: Str) -> Call {
     "total" => :total
     "eject" => :eject
     "end" => :end
+    "reset" => :reset(parse_global(rest))
     else => fail Problem.unknown_word
   }
 }
 
 // The parts of a report, in the order that they come.
-type Part = settings | body | total | ending
+type Part = settings | body | total | ending | resets
 
 table part_of(call: Call) -> Part {
   :begin(_) or :set_page_length(_) or :set_negatives(_) => :settings
@@ -85,10 +99,11 @@ table part_of(call: Call) -> Part {
   :group(_) or :row(_, _) or :subtotal        => :body
   :total                                      => :total
   :eject or :end                              => :ending
+  :reset(_)                                   => :resets
 }
 
 fn Part.may_follow(self, earlier: Part) -> Bool {
-  if self == earlier { self is :settings | :body } else { Int(self) > Int(earlier) }
+  if self == earlier { self is :settings | :body | :resets } else { Int(self) > Int(earlier) }
 }
 
 spec fn has_open_group(steps: [Step]) -> Bool {
@@ -109,7 +124,7 @@ spec fn has_no_loose_subtotal(steps: [Step]) -> Bool {
 spec fn has_nothing_under_total(steps: [Step]) -> Bool {
   every at, step in steps {
     every later in at + 1..steps.size {
-      if step.call is :total { steps[later].call is :eject | :end }
+      if step.call is :total { steps[later].call is :eject | :end | :reset(_) }
     }
   }
 }
@@ -148,7 +163,10 @@ fn Parser.add_step(edit self, take step: Step) {
   if @reports.is_empty() { fail Problem.no_report }
 
   part = part_of(step.call)
-  if not part.may_follow(@part) { fail Problem.out_of_order }
+  if not part.may_follow(@part) {
+    fail if @part is :resets { Problem.under_reset } else { Problem.out_of_order }
+  }
+
   @part = part
 
   match step.call {

@@ -14,6 +14,7 @@ const sample = """
   report slip
   row 3
   eject
+  reset rw_running_sum
   """
 
 test "every kind of line is read as its call" {
@@ -32,7 +33,8 @@ test "every kind of line is read as its call" {
     :end,
   ]
   expect rent.steps.map(step => step.line_number) == [2, 3, 4, 5, 6, 8, 9, 10, 11, 12]
-  expect slip.steps.map(step => step.call) == [:begin("slip"), :row("", 3), :eject]
+  expect slip.steps.map(step => step.call)
+    == [:begin("slip"), :row("", 3), :eject, :reset(:running_sum)]
 }
 
 // Returns the line that's refused, and why.
@@ -85,6 +87,7 @@ fn source_of(call: Call) -> Text {
     :total => "total"
     :eject => "eject"
     :end => "end"
+    :reset(global) => "reset rw_{global.name}"
   }
 }
 
@@ -103,6 +106,7 @@ test "a report that's written out reads back as the same calls, each on its own 
   title: Text,
   settings: (PageLength, Width, Width, Negatives),
   groups: List<(Text, List<(Text, i32)>, Bool)>,
+  resets: List<Resettable>,
 ) {
   var calls: List<Call> = [
     :begin(label_from(title)),
@@ -118,6 +122,7 @@ test "a report that's written out reads back as the same calls, each on its own 
   }
 
   calls += [:total, :end]
+  for global in resets { calls.push(:reset(global)) }
   [report] = parse(calls.map(source_of).join("\n")) else panic("there's one report")
   expect report.title == label_from(title)
   expect report.steps
@@ -143,4 +148,21 @@ test "no line is lost, however the one above it ends" {
   } else {
     expect refusal(text) == (2, :unprintable)
   }
+}
+
+test "a reset names one of the seven globals that `end` doesn't clear" {
+  name = each("", "rw_", "heading", "rw_line", "rw_page", "rw_title", "RW_HEADING", "rw_heading x")
+  expect refusal("report a\nreset {name}") == (2, :bad_global)
+}
+
+test "resets may follow any call, in any number and order" {
+  above = each("", "page-length 9", "group G", "row 1", "total", "eject", "end")
+  resets = "reset rw_heading\nreset  rw_negatives\nreset rw_heading"
+  expect refusal("report a\n{above}\n{resets}\nreport b\nrow 1") is none
+  expect refusal(resets) == (1, :no_report)
+}
+
+test "no other call may come under a reset" {
+  under = each("page-length 9", "group H", "row 1", "subtotal", "total", "eject", "end")
+  expect refusal("report a\ngroup G\nreset rw_negatives\n{under}") == (4, :under_reset)
 }

@@ -16,6 +16,7 @@ table c_function(call: Call) -> Str {
   :total               => "rw_total"
   :eject               => "rw_eject"
   :end                 => "rw_end"
+  :reset(_)            => "reset"
 }
 
 // Lists rising numbers, as in "page 2" or "pages 1-3, 7".

@@ -134,3 +134,48 @@ test "a C call that doesn't answer stops the command with exit code 4" with scen
     expect run_command("compare small") == unanswered
   })
 }
+
+const batch_with_resets = "report a\nlabel-width 8\nrow 1 x\nend\n"
+  + "reset rw_running_sum\nreset rw_label_width\nreset rw_label_width\n"
+  + "report b\nrow 2 y\ntotal\nend\nreport blank\neject\n"
+
+test "with resets, both writers print each report as if it were by itself" with scenarios {
+  with_tool(() => {
+    write_file("b.batch", batch_with_resets)
+    expected = """
+      a                Page 1
+      -----------------------
+      x                  1.00
+      \x0cb                                        Page 1
+      -----------------------------------------------
+      y                                          2.00
+      Total                                      2.00
+      \x0c
+      """
+    expect run_command("print b.batch") == CommandResult { stdout: expected }
+    expect run_command("print b.batch --old") == CommandResult { stdout: expected }
+  })
+}
+
+test "compare doesn't blame rows that a reset has cleared" with scenarios {
+  with_tool(() => {
+    write_file(
+      "b.batch",
+      "report a\nrow 5 x\nend\nreport b\nrow 7 y\nend\nreset rw_running_sum\n"
+        + "report c\nrow 2 z\nend\nreport d\nrow 1 w\ntotal\nend\n",
+    )
+    expected = """
+      In the order a,b,c,d
+        old writer: d, page 1
+          page 1, line 4, alone |Total                                      1.00
+          page 1, line 4, here  |Total                                      3.00
+          rw_running_sum = 2.00
+            left by c: rw_row at line 9
+
+      d is spoiled by c, through rw_running_sum
+      Pages changed in 1 order: 1 in the old writer, 0 in the replacement\n
+      """
+    expect run_command("compare b.batch --order a,b,c,d")
+      == CommandResult { exit_code: 1, stdout: expected }
+  })
+}

@@ -81,3 +81,8 @@ test "a report is identical whatever was printed before it" (first: Sample, seco
   _ = old_writer.print([earlier])
   expect print(later) == alone
 }
+
+test "resets are ignored" (sample: Sample) {
+  without = Sample { ..sample, resets: [] }
+  expect print(samples.reports([sample])[0]) == print(samples.reports([without])[0])
+}

@@ -11,7 +11,26 @@ static int to_old_style(Negatives negatives) {
   return negatives == Negatives_brackets ? RW_BRACKETS : RW_MINUS;
 }
 
-static void make_call(Call call) {
+static void restore(Global global, Globals found) {
+  switch (global) {
+    case Global_page_length: rw_page_length = found.page_length; break;
+    case Global_label_width: rw_label_width = (int)found.label_width; break;
+    case Global_amount_width: rw_amount_width = (int)found.amount_width; break;
+    case Global_negatives: rw_negatives = to_old_style(found.negatives); break;
+    case Global_heading:
+      free(rw_heading);
+      rw_heading = NULL;
+      if (found.heading.is_some && !(rw_heading = strdup(found.heading.value.data))) abort();
+      break;
+    case Global_line: rw_line = found.counters.line; break;
+    case Global_page: rw_page = found.counters.page; break;
+    case Global_group_sum: rw_group_sum = found.counters.group_sum.units; break;
+    case Global_running_sum: rw_running_sum = found.counters.running_sum.units; break;
+  }
+}
+
+// `start` has the globals as the old source sets them, read before anything else ran.
+static void make_call(Call call, const Globals *start) {
   switch (call.kind) {
     case Call_begin: rw_begin(call.begin.data); break;
     case Call_set_page_length: rw_set_page_length(call.set_page_length); break;
@@ -24,6 +43,7 @@ static void make_call(Call call) {
     case Call_total: rw_total(); break;
     case Call_eject: rw_eject(); break;
     case Call_end: rw_end(); break;
+    case Call_reset: restore(call.reset, *start); break;
   }
 }
 
@@ -51,28 +71,12 @@ static Globals read_globals(void) {
   return globals;
 }
 
-static void restore(Global global, Globals found) {
-  switch (global) {
-    case Global_page_length: rw_page_length = found.page_length; break;
-    case Global_label_width: rw_label_width = (int)found.label_width; break;
-    case Global_amount_width: rw_amount_width = (int)found.amount_width; break;
-    case Global_negatives: rw_negatives = to_old_style(found.negatives); break;
-    case Global_heading:
-      if (found.heading.is_some && !(rw_heading = strdup(found.heading.value.data))) abort();
-      break;
-    case Global_line: rw_line = found.counters.line; break;
-    case Global_page: rw_page = found.counters.page; break;
-    case Global_group_sum: rw_group_sum = found.counters.group_sum.units; break;
-    case Global_running_sum: rw_running_sum = found.counters.running_sum.units; break;
-  }
-}
-
-static Trace run_report(CallList calls) {
+static Trace run_report(CallList calls, const Globals *start) {
   Trace trace = {.found = read_globals()};
   Capture capture;
   rw_out = begin_capture(&capture);
   for (size_t at = 0; at < calls.size; at++) {
-    make_call(calls.data[at]);
+    make_call(calls.data[at], start);
     stet_push(&trace.after_each_call, read_counters());
   }
   trace.text = end_capture(&capture);
@@ -81,15 +85,19 @@ static Trace run_report(CallList calls) {
 }
 
 static TraceList old_writer_run(CallListList reports) {
+  Globals start = read_globals();
   TraceList traces = {0};
-  for (size_t at = 0; at < reports.size; at++) stet_push(&traces, run_report(reports.data[at]));
+  for (size_t at = 0; at < reports.size; at++) {
+    stet_push(&traces, run_report(reports.data[at], &start));
+  }
   return traces;
 }
 
 static Text old_writer_replay(CallList calls, Globals found, GlobalList restored) {
+  Globals start = read_globals();
   for (size_t at = 0; at < restored.size; at++) restore(restored.data[at], found);
   Capture capture;
   rw_out = begin_capture(&capture);
-  for (size_t at = 0; at < calls.size; at++) make_call(calls.data[at]);
+  for (size_t at = 0; at < calls.size; at++) make_call(calls.data[at], &start);
   return end_capture(&capture);
 }

@@ -66,3 +66,17 @@ test "the listed globals are all that one report passes to the next" (
   expect replay(reports[1], later.found, Global.all) == later.text
   expect replay(reports[1], later.found, []) == print(reports[1..])
 }
+
+test "a reset puts just its own global back, whichever report moved it, and prints nothing" {
+  untidy = "report a\npage-length 9\nlabel-width 7\namount-width 8\nnegatives brackets\n"
+    + "group G\nrow 2.5\n{each("", "report b\n")}"
+  reset = each(Global.all)
+  if reset is :line | :page { return }
+
+  plain = run(batch.parse(untidy))[0]
+  reports = batch.parse("{untidy}reset rw_{reset.name}")
+  left = run(reports)[reports.size - 1].left
+  expect print(reports) == plain.text
+  expect left.value(reset) == plain.found.value(reset)
+  expect Global.all.filter(global => left.value(global) != plain.left.value(global)) == [reset]
+}

@@ -1,6 +1,6 @@
 // Reports for tests to generate. Pages are short and amounts are few, so that pages often break
 // and sums often cancel.
-import ./batch { Report }
+import ./batch { Report, Resettable }
 import ./columns { Negatives }
 
 pub type ShortPage = Int where 6 <= it <= 10
@@ -19,7 +19,8 @@ pub data Sample {
   sections: List<Section>,
   has_total: Bool,
   ending: Ending?,
-} where sections.size <= 5
+  resets: List<Resettable>,
+} where sections.size <= 5 and resets.size <= 3
 
 pub fn Sample.source(self, name: Str) -> Text {
   var text = "report {name}\n"
@@ -35,6 +36,7 @@ pub fn Sample.source(self, name: Str) -> Text {
 
   if @has_total { text.add("total\n") }
   if @ending is some(ending) { text.add("{ending.name}\n") }
+  for global in @resets { text.add("reset rw_{global.name}\n") }
   text
 }
 

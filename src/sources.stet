@@ -58,6 +58,7 @@ fn adds_to_earlier_group(report: Report, run: Trace) -> Bool {
 pub fn find(global: Global, reports: [Report], runs: [Trace]) -> List<Source> {
   var sources = List<Source>(), seeks_value = true, seeks_open_group = false
   for at, run in reverse runs {
+    // Resets come last in their report, so this also stops the search at one.
     left = run.left.value(global)
     if left == runs[0].found.value(global) { seeks_value = false }
     if not (seeks_value or seeks_open_group) { break }

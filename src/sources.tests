@@ -131,3 +131,37 @@ test "no culprit is missing, however three reports open, fill and close their gr
 
   expect_no_culprit_is_missing(batch.parse(text))
 }
+
+test "a reset hides the calls above it, for its own global only" {
+  sums = "report a; group G; row 5; report b; row 7; reset rw_running_sum; report c; row 2"
+  expect behind(:running_sum, sums) == "c[8]"
+  expect behind(:group_sum, sums) == "a[2, 3] b[5] c[8]"
+  expect behind(:page_length, "report a; page-length 9; report b; reset rw_page_length") == ""
+}
+
+test "a group that was left open is blamed for just the rows that are still in the subtotal" {
+  expect behind(:group_sum, "report a; group G; row 1; reset rw_group_sum; report b; row 2")
+    == "a[2] b[6]"
+
+  filled = "report a; group G; report b; row 1; reset rw_heading"
+  expect behind(:heading, filled) == ""
+  expect behind(:group_sum, "{filled}; report c; row 2") == "a[2] b[4]"
+  expect behind(:group_sum, "{filled}; reset rw_group_sum; report c; group H; row 2") == "c[9]"
+}
+
+test "no call is blamed for a global that was reset after it" (
+  first: Sample,
+  second: Sample,
+  third: Sample,
+) {
+  reports = samples.reports([first, second, third])
+  runs = old_writer.run(reports)
+  for reset in reports.flat_map(report => report.steps) {
+    :reset(global) = reset.call else continue
+    for step in find(global, reports, runs).flat_map(source => source.steps) {
+      // Clearing the subtotal doesn't close its group.
+      is_open_group = global is :group_sum and step.call is :group(_)
+      expect step.line_number > reset.line_number or is_open_group
+    }
+  }
+}
