@@ -49,7 +49,7 @@ fn candidates(alone: Trace, in_batch: Trace) -> List<List<Global>> {
     every earlier in 0..later { result[earlier].size <= result[later].size }
   }
 
-  leftovers = Global.all.filter(global => in_batch.found.value(global) != alone.found.value(global))
+  leftovers = in_batch.found.differences(alone.found)
   subsets_by_size(leftovers)[1..]
 }
 

@@ -44,6 +44,10 @@ pub fn Globals.value(self, global: Global) -> Text {
   }
 }
 
+pub fn Globals.differences(self, other: Globals) -> List<Global> {
+  Global.all.filter(global => @value(global) != other.value(global))
+}
+
 // What one report did as part of a batch.
 pub data Trace { text: Text, found: Globals, after_each_call: List<Counters>, left: Globals }
 

@@ -1,0 +1,38 @@
+// The edits to a batch file that stop a report from leaving globals behind.
+import ./batch { Report, Resettable }
+import ./old_writer { Global }
+
+// An added line goes after the edit's line.
+pub type Change = eject_to_end | add_end | add_reset(Resettable)
+pub data Edit { line_number: Size, change: Change }
+
+// No call may come under a reset, so a new `end` goes above the report's resets.
+fn end_edit(report: Report) -> Edit {
+  last = report.steps.last_where(step => step.call is not :reset(_))
+    else panic("a report's first call is its `report` line")
+  Edit {
+    line_number: last.line_number,
+    change: if last.call is :eject { :eject_to_end } else { :add_end },
+  }
+}
+
+// `leftovers` are the globals that the report leaves behind when it's printed alone.
+pub fn for_report(report: Report, leftovers: [Global]) -> List<Edit> {
+  last = report.steps.last() else panic("a report's first call is its `report` line")
+  var edits = List<Edit>()
+  if leftovers.has(:line) or leftovers.has(:page) { edits.push(end_edit(report)) }
+  for global in leftovers {
+    resettable = Resettable.of(global) else continue
+    edits.push(Edit { line_number: last.line_number, change: :add_reset(resettable) })
+  }
+
+  edits
+}
+
+pub fn Edit.description(self) -> Text {
+  match @change {
+    :eject_to_end => "line {@line_number}: change eject to end"
+    :add_end => "after line {@line_number}: add end"
+    :add_reset(global) => "after line {@line_number}: add reset rw_{global.name}"
+  }
+}

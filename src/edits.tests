@@ -1,0 +1,37 @@
+// Describes the edits for one report, whose lines end with `;`.
+fn described(lines: Str) -> Text {
+  [report] = batch.parse(lines.replace(";", "\n")) else panic("there's one report")
+  alone = old_writer.run([report])[0]
+  edits = for_report(report, alone.left.differences(alone.found))
+  edits.map(each => each.description()).join("; ")
+}
+
+test "a report that leaves nothing behind needs no edit" {
+  body = each(
+    "",
+    "eject",
+    "group G; row 1; subtotal; total; end",
+    "page-length 60; negatives brackets; negatives minus",
+    "row 5; row -5; end",
+    "label-width 8; row 1; end; reset rw_running_sum; reset rw_label_width",
+  )
+  expect described("report a; {body}") == ""
+}
+
+test "an eject is changed to end, and otherwise end goes after the last call that isn't a reset" {
+  expect described("report a; total; eject; reset rw_heading") == "line 3: change eject to end"
+  expect described("report a; total; ; # eject") == "after line 2: add end"
+  expect described("report a; total; # note; reset rw_heading; reset rw_negatives")
+    == "after line 2: add end"
+}
+
+test "resets go after the last call, in one order whatever order the calls had" {
+  settings = "negatives brackets; amount-width 8; label-width 7; page-length 9"
+  expect described("report a; {settings}; group G; row 1; # note")
+    == "after line 7: add end; after line 7: add reset rw_page_length; "
+      + "after line 7: add reset rw_label_width; after line 7: add reset rw_amount_width; "
+      + "after line 7: add reset rw_negatives; after line 7: add reset rw_heading; "
+      + "after line 7: add reset rw_group_sum; after line 7: add reset rw_running_sum"
+  expect described("report a; group G; row 1; eject; ; reset rw_group_sum; reset rw_heading")
+    == "line 4: change eject to end; after line 7: add reset rw_running_sum"
+}
