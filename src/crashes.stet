@@ -21,4 +21,13 @@ pub Contained is OldWriter {
   fn replay(self, calls: [Call], found: Globals, restored: [Global]) -> OldWriter.replay {
     tasks.isolated(() => OldWriter.replay(calls, found, restored)) catch _ { :malformed }
   }
+
+  fn replay_each(
+    self,
+    reports: [List<Call>],
+    found: Globals,
+    restored: [Global],
+  ) -> OldWriter.replay_each {
+    tasks.isolated(() => OldWriter.replay_each(reports, found, restored)) catch _ { :malformed }
+  }
 }

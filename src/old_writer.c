@@ -93,11 +93,24 @@ static TraceList old_writer_run(CallListList reports) {
   return traces;
 }
 
-static Text old_writer_replay(CallList calls, Globals found, GlobalList restored) {
-  Globals start = read_globals();
+static Text replay(CallList calls, Globals found, GlobalList restored, const Globals *start) {
   for (size_t at = 0; at < restored.size; at++) restore(restored.data[at], found);
   Capture capture;
   rw_out = begin_capture(&capture);
-  for (size_t at = 0; at < calls.size; at++) make_call(calls.data[at], &start);
+  for (size_t at = 0; at < calls.size; at++) make_call(calls.data[at], start);
   return end_capture(&capture);
+}
+
+static Text old_writer_replay(CallList calls, Globals found, GlobalList restored) {
+  Globals start = read_globals();
+  return replay(calls, found, restored, &start);
+}
+
+static TextList old_writer_replay_each(CallListList reports, Globals found, GlobalList restored) {
+  Globals start = read_globals();
+  TextList texts = {0};
+  for (size_t at = 0; at < reports.size; at++) {
+    stet_push(&texts, replay(reports.data[at], found, restored, &start));
+  }
+  return texts;
 }

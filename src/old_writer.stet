@@ -56,6 +56,10 @@ pub port OldWriter {
 
   // Sets just the `restored` globals to their values in `found`, and then makes the calls.
   replay(calls: [Call], found: Globals, restored: [Global]) within forever -> Text
+
+  // Replays each of the reports from those same values, in one process.
+  replay_each(reports: [List<Call>], found: Globals, restored: [Global]) within forever
+    -> List<Text>
 }
 
 fn calls_of(report: Report) -> List<Call> { report.steps.map(step => step.call) }
@@ -72,4 +76,10 @@ pub fn print(reports: [Report]) -> Text { run(reports).map(each => each.text).jo
 pub fn replay(report: Report, found: Globals, restored: [Global]) -> Text {
   :ok(text) = OldWriter.replay(calls_of(report), found, restored) else fail NoAnswer {}
   text
+}
+
+// Prints each report as if it came right after one that left these globals.
+pub fn print_each_after(left: Globals, reports: [Report]) -> List<Text> {
+  :ok(texts) = OldWriter.replay_each(reports.map(calls_of), left, Global.all) else fail NoAnswer {}
+  texts
 }

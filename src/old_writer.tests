@@ -80,3 +80,13 @@ test "a reset puts just its own global back, whichever report moved it, and prin
   expect left.value(reset) == plain.found.value(reset)
   expect Global.all.filter(global => left.value(global) != plain.left.value(global)) == [reset]
 }
+
+test "each report that's printed after another's leftovers comes out as it does in that pair" (
+  first: Sample,
+  second: Sample,
+  third: Sample,
+) {
+  reports = samples.reports([first, second, third])
+  expect print_each_after(run(reports[..1])[0].left, reports[1..])
+    == reports[1..].map(later => run([reports[0], later])[1].text)
+}
