@@ -1,5 +1,6 @@
 // reports print BATCH [--old] [--order NAMES]
 // reports compare BATCH [--order NAMES]...
+// reports mend BATCH
 import cli
 import io
 import system
@@ -7,6 +8,7 @@ import ./batch { Report }
 import ./columns { Columns }
 import ./comparison { Comparison, Order }
 import ./crashes
+import ./mending { Mending }
 import ./new_writer
 import ./old_writer { OldWriter }
 
@@ -14,8 +16,9 @@ import ./old_writer { OldWriter }
 data Options { command: Command }
 
 type Command =
-  | print(batch: cli.File, Print)      // print the reports
+  | print(batch: cli.File, Print)  // print the reports
   | compare(batch: cli.File, Compare)  // name the earlier calls behind each changed page
+  | mend(batch: cli.File)  // say what to mend in each report that leaves a global behind
 
 data Print {
   use_old_writer: Bool,  // use the old C writer, with its faults
@@ -88,11 +91,19 @@ fn compare(file: cli.File, options: Compare) -> u8 {
   if results.has_changes() { 1 } else { 0 }
 }
 
+fn mend(file: cli.File) -> u8 {
+  reports = read_batch(file)
+  mending = Mending(reports)
+  write(mending.list())
+  if mending.is_needed() { 1 } else { 0 }
+}
+
 fn run(command: Command) -> u8 {
   with Columns, OldWriter = crashes.Contained {} {
     match command {
       :print(file, options) => print(file, options)
       :compare(file, options) => compare(file, options)
+      :mend(file) => mend(file)
     }
   }
 }

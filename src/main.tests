@@ -100,6 +100,7 @@ test "bad input is refused, and nothing is printed" with scenarios {
     expect run_command("print bad") == refused("bad:3: a subtotal needs an open group")
     expect run_command("compare small --order slip,bill --order x")
       == refused("--order: there's no report named \"x\"")
+    expect run_command("mend bad") == refused("bad:3: a subtotal needs an open group")
     expect run_command("print gone") == refused("gone: no such file or folder")
     expect run_command("print small --order bill,x")
       == refused("--order: there's no report named \"x\"")
@@ -132,6 +133,10 @@ test "a C call that doesn't answer stops the command with exit code 4" with scen
     expect run_command("print small --old") == unanswered
     OldWriter.replay.answer_next(:malformed)
     expect run_command("compare small") == unanswered
+    OldWriter.run.answer_next(:malformed)
+    expect run_command("mend small") == unanswered
+    OldWriter.replay_each.answer_next(:malformed)
+    expect run_command("mend small") == unanswered
   })
 }
 
@@ -177,5 +182,111 @@ test "compare doesn't blame rows that a reset has cleared" with scenarios {
       """
     expect run_command("compare b.batch --order a,b,c,d")
       == CommandResult { exit_code: 1, stdout: expected }
+  })
+}
+
+const month_end = """
+  # Each report is right by itself. The statement comes out wrong after rent or refunds.
+
+  # This one tidies up after itself.
+  report payroll Payroll
+  group Office
+  row 2400.00 A. Okafor
+  row 2150.00 M. Lindqvist
+  subtotal
+  total
+  end
+
+  # This one leaves its short page length behind.
+  report rent Rent roll
+  page-length 12
+  row 950.00 Flat 1
+  row 875.00 Flat 2
+  total
+  end
+
+  # This one prints no total, so its sum is never cleared.
+  report refunds Refunds issued
+  row -40.00 Damaged parcel
+  row -12.50 Late delivery
+  end
+
+  report statement Monthly statement
+  row 5200.00 Opening balance
+  group Receipts
+  row 1825.00 Rents
+  row 3310.40 Sales
+  row 18.22 Interest
+  subtotal
+  group Payments
+  row -4550.00 Payroll
+  row -52.50 Refunds
+  row -310.75 Utilities
+  subtotal
+  total
+  end\n
+  """
+
+test "mend lists the report that spoils the most first" with scenarios {
+  with_tool(() => {
+    write_file("b.batch", month_end)
+    expected = """
+      refunds spoils payroll, rent, statement
+        after line 24: add reset rw_running_sum
+      rent spoils statement
+        after line 18: add reset rw_page_length
+      Reports to mend: 2 of 4\n
+      """
+    expect run_command("mend b.batch") == CommandResult { exit_code: 1, stdout: expected }
+  })
+}
+
+const untidy_batch = """
+  report wide
+  negatives brackets
+  row 1 x
+  total
+  end
+  report even
+  page-length 60
+  row 5 in
+  row -5 out
+  end
+  report stock
+  group Tools
+  row 3 Saw
+  # no end here
+  reset rw_running_sum
+
+  report fees
+  page-length 40
+  row 2 Bank
+  total
+  eject\n
+  """
+
+test "mend gives each kind of edit, by the batch's own line numbers" with scenarios {
+  with_tool(() => {
+    write_file("b.batch", untidy_batch)
+    expected = """
+      stock spoils wide, even, fees
+        after line 13: add end
+        after line 15: add reset rw_heading
+        after line 15: add reset rw_group_sum
+      fees spoils wide, even, stock
+        line 21: change eject to end
+        after line 21: add reset rw_page_length
+      wide spoils even
+        after line 5: add reset rw_negatives
+      Reports to mend: 3 of 4\n
+      """
+    expect run_command("mend b.batch") == CommandResult { exit_code: 1, stdout: expected }
+  })
+}
+
+test "mend exits with 0 if no report needs mending" with scenarios {
+  with_tool(() => {
+    write_file("b.batch", batch_with_resets)
+    expect run_command("mend b.batch") == CommandResult { stdout: "Reports to mend: 0 of 3\n" }
   })
 }
