@@ -36,3 +36,39 @@ pub fn Edit.description(self) -> Text {
     :add_reset(global) => "after line {@line_number}: add reset rw_{global.name}"
   }
 }
+
+// Returns the line with its changes made, and any new lines under it. `line` has its own ending.
+fn edited_line(line: Str, changes: [Change], ending: Str) -> Text {
+  var text = copy line
+  for change in changes {
+    match change {
+      :eject_to_end => text = text.replace("eject", "end")
+      :add_end => text = with_line_added(text, "end", ending)
+      :add_reset(global) => text = with_line_added(text, "reset rw_{global.name}", ending)
+    }
+  }
+
+  text
+}
+
+// Only the batch's last line can have no ending.
+fn with_line_added(text: Str, line: Str, ending: Str) -> Text {
+  "{text}{if text.ends_with("\n") { "" } else { ending }}{line}{ending}"
+}
+
+// Makes the edits in a batch file's text, and keeps every other byte.
+pub fn apply(text: Str, edits: [Edit]) -> Text {
+  lines = text.split_inclusive('\n')
+  ending = if lines.first() is some(first) and first.ends_with("\r\n") { "\r\n" } else { "\n" }
+  by_line = edits.group_by(each => each.line_number)
+  var edited = ""
+  for index, line in lines {
+    if by_line.get(index + 1) is some(here) {
+      edited.add(edited_line(line, here.map(each => each.change), ending))
+    } else {
+      edited.add(line)
+    }
+  }
+
+  edited
+}

@@ -35,3 +35,24 @@ test "resets go after the last call, in one order whatever order the calls had" 
   expect described("report a; group G; row 1; eject; ; reset rw_group_sum; reset rw_heading")
     == "line 4: change eject to end; after line 7: add reset rw_running_sum"
 }
+
+fn edit_at(line_number: Size, change: Change) -> Edit { Edit { line_number, change } }
+
+test "with no edits, any text comes back as it was" (text: Text) { expect apply(text, []) == text }
+
+test "an added line ends as the first line does, or with LF if that has no ending" {
+  add_end = [edit_at(2, :add_end)]
+  expect apply("a\r\nb\nc\n", add_end) == "a\r\nb\nend\r\nc\n"
+  expect apply("a\nb\r\nc\r\n", add_end) == "a\nb\r\nend\nc\r\n"
+  expect apply("\u{feff}\r\n  b\n", add_end) == "\u{feff}\r\n  b\nend\r\n"
+  expect apply("a", [edit_at(1, :add_end)]) == "a\nend\n"
+  expect apply("a\r", [edit_at(1, :add_end)]) == "a\r\nend\n"
+}
+
+test "a last line with no ending gets one only if a line is added after it" {
+  change = edit_at(2, :eject_to_end)
+  expect apply("a\r\n\teject ", [change]) == "a\r\n\tend "
+  expect apply("a\r\neject", [change, edit_at(2, :add_reset(:heading))])
+    == "a\r\nend\r\nreset rw_heading\r\n"
+  expect apply("a\n# b", [edit_at(1, :add_end)]) == "a\nend\n# b"
+}

@@ -1,6 +1,6 @@
 // reports print BATCH [--old] [--order NAMES]
 // reports compare BATCH [--order NAMES]...
-// reports mend BATCH
+// reports mend BATCH [--edited]
 import cli
 import io
 import system
@@ -8,6 +8,7 @@ import ./batch { Report }
 import ./columns { Columns }
 import ./comparison { Comparison, Order }
 import ./crashes
+import ./edits
 import ./mending { Mending }
 import ./new_writer
 import ./old_writer { OldWriter }
@@ -18,7 +19,7 @@ data Options { command: Command }
 type Command =
   | print(batch: cli.File, Print)  // print the reports
   | compare(batch: cli.File, Compare)  // name the earlier calls behind each changed page
-  | mend(batch: cli.File)  // say what to mend in each report that leaves a global behind
+  | mend(batch: cli.File, Mend)  // say what to mend in each report that leaves a global behind
 
 data Print {
   use_old_writer: Bool,  // use the old C writer, with its faults
@@ -29,20 +30,30 @@ data Compare {
   orders: List<Text>,  // try this order, in place of every pair and the whole batch both ways
 }
 
+data Mend {
+  prints_batch: Bool,  // print the whole batch with the edits made, in place of the list
+}
+
 Options is cli.Cli { command as "COMMAND" }
 Print is cli.Cli { use_old_writer as "--old", order as "--order NAMES" }
 Compare is cli.Cli { orders as "--order NAMES" }
+Mend is cli.Cli { prints_batch as "--edited" }
 
 data Failure { exit_code: u8, message: Text }
 
 fn bad_input(take message: Text) -> Failure { Failure { exit_code: 2, message } }
 
-fn read_batch(file: cli.File) -> List<Report> {
-  text = io.read_text(file.path()) catch e { fail bad_input(e.unquoted()) }
+fn read_text(file: cli.File) -> Text {
+  io.read_text(file.path()) catch e { fail bad_input(e.unquoted()) }
+}
+
+fn parse_batch(file: cli.File, text: Str) -> List<Report> {
   batch.parse(text) catch e {
     fail bad_input("{file}:{e.line_number}: {e.problem.message}")
   }
 }
+
+fn read_batch(file: cli.File) -> List<Report> { parse_batch(file, read_text(file)) }
 
 // Returns the positions in the batch of the reports that an --order names.
 fn read_order(reports: [Report], names: Str) -> Order {
@@ -91,9 +102,15 @@ fn compare(file: cli.File, options: Compare) -> u8 {
   if results.has_changes() { 1 } else { 0 }
 }
 
-fn mend(file: cli.File) -> u8 {
-  reports = read_batch(file)
+fn mend(file: cli.File, options: Mend) -> u8 {
+  text = read_text(file)
+  reports = parse_batch(file, text)
   mending = Mending(reports)
+  if options.prints_batch {
+    write(edits.apply(text, mending.all_edits()))
+    return 0
+  }
+
   write(mending.list())
   if mending.is_needed() { 1 } else { 0 }
 }
@@ -103,7 +120,7 @@ fn run(command: Command) -> u8 {
     match command {
       :print(file, options) => print(file, options)
       :compare(file, options) => compare(file, options)
-      :mend(file) => mend(file)
+      :mend(file, options) => mend(file, options)
     }
   }
 }

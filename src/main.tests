@@ -1,5 +1,5 @@
 // These tests run the real main and the real C code, on a simulated machine.
-import server/scenarios { CommandResult, run_command, write_file }
+import server/scenarios { CommandResult, read_file, run_command, write_file }
 import ./columns { Columns }
 import ./old_writer { OldWriter }
 
@@ -135,6 +135,8 @@ test "a C call that doesn't answer stops the command with exit code 4" with scen
     expect run_command("compare small") == unanswered
     OldWriter.run.answer_next(:malformed)
     expect run_command("mend small") == unanswered
+    OldWriter.run.answer_next(:malformed)
+    expect run_command("mend small --edited") == unanswered
     OldWriter.replay_each.answer_next(:malformed)
     expect run_command("mend small") == unanswered
   })
@@ -288,5 +290,61 @@ test "mend exits with 0 if no report needs mending" with scenarios {
   with_tool(() => {
     write_file("b.batch", batch_with_resets)
     expect run_command("mend b.batch") == CommandResult { stdout: "Reports to mend: 0 of 3\n" }
+  })
+}
+
+test "mend --edited prints the whole batch with its edits, and leaves the file alone"
+    with scenarios {
+  with_tool(() => {
+    write_file("b.batch", untidy_batch)
+    expected = """
+      report wide
+      negatives brackets
+      row 1 x
+      total
+      end
+      reset rw_negatives
+      report even
+      page-length 60
+      row 5 in
+      row -5 out
+      end
+      report stock
+      group Tools
+      row 3 Saw
+      end
+      # no end here
+      reset rw_running_sum
+      reset rw_heading
+      reset rw_group_sum
+
+      report fees
+      page-length 40
+      row 2 Bank
+      total
+      end
+      reset rw_page_length\n
+      """
+    expect run_command("mend b.batch --edited") == CommandResult { stdout: expected }
+    expect read_file("b.batch") == untidy_batch
+  })
+}
+
+test "mend --edited keeps spacing, spellings, line endings and a byte order mark" with scenarios {
+  mark = each("", "\u{feff}")
+  with_tool(() => {
+    above = "{mark}# eject\r\nreport a\r\n  label-width   20\r\n  row +1.0 x\n"
+    write_file("b.batch", "{above}  eject \r\n\r\nreport b\r\nrow 2 y")
+    expected = "{above}  end \r\nreset rw_label_width\r\nreset rw_running_sum\r\n\r\n"
+      + "report b\r\nrow 2 y\r\nend\r\nreset rw_running_sum\r\n"
+    expect run_command("mend b.batch --edited") == CommandResult { stdout: expected }
+  })
+}
+
+test "mend --edited refuses a call under a reset" with scenarios {
+  with_tool(() => {
+    write_file("b.batch", "report a\nrow 1 x\nreset rw_running_sum\nend\n")
+    expect run_command("mend b.batch --edited")
+      == refused("b.batch:4: only another reset may follow a reset in its report")
   })
 }

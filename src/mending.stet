@@ -22,6 +22,8 @@ pub fn Mending.new(reports: [Report]) -> Mending {
 
 pub fn Mending.is_needed(self) -> Bool { not @mends.is_empty() }
 
+pub fn Mending.all_edits(self) -> List<Edit> { @mends.flat_map(mend => mend.edits) }
+
 // Names the reports that have a changed page when they come right after this one, in batch order.
 fn Mending.spoiled_by(self, position: Size) -> List<Text> {
   // A report is never run after itself, since its amounts might overflow if they counted twice.
