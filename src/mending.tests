@@ -1,6 +1,7 @@
 import ./comparison { Comparison }
 import ./old_writer { OldWriter }
 import ./samples { Sample }
+import ./new_writer
 
 // Lists the mends of a batch whose lines end with `;`.
 fn listed(lines: Str) -> Text {
@@ -66,4 +67,115 @@ test "a report spoils just those that compare finds changed, and the worst comes
   list = Mending(reports).list()
   expect list.lines().filter(line => not line.starts_with(" ")).map(line => copy line)
     == expected.sorted().map(each => each.1) + ["Reports to mend: {expected.size} of 3"]
+}
+
+// How one line of a generated batch is written.
+data Spelling { is_indented: Bool, has_trailing_space: Bool, has_note_above: Bool, has_cr: Bool }
+
+data BatchFile {
+  samples: List<Sample>,
+  spellings: List<Spelling>,  // These repeat down the file.
+  has_byte_order_mark: Bool,
+  has_last_ending: Bool,
+} where 1 <= samples.size <= 3 and 1 <= spellings.size <= 5
+
+fn BatchFile.text(self) -> Text {
+  var plain = ""
+  for at, sample in @samples { plain.add(sample.source("n{at}")) }
+
+  var text = if @has_byte_order_mark { "\u{feff}" } else { "" }
+  lines = plain.lines()
+  for at, line in lines {
+    spelling = @spellings[at % @spellings.size]
+    ending = if spelling.has_cr { "\r\n" } else { "\n" }
+    if spelling.has_note_above { text.add("# eject{ending}{ending}") }
+    if spelling.is_indented { text.add(" \t") }
+    text.add(line)
+    if spelling.has_trailing_space { text.add(" ") }
+    if at + 1 < lines.size or @has_last_ending { text.add(ending) }
+  }
+
+  text
+}
+
+fn edits_in(text: Str) -> List<Edit> {
+  reports = batch.parse(text)
+  Mending(reports).all_edits()
+}
+
+fn mended(text: Str) -> Text { edits.apply(text, edits_in(text)) }
+
+test "in the edited batch, no order changes a page, and there's nothing more to mend" (
+  file: BatchFile,
+) {
+  set_time_limit(120s)
+  reports = batch.parse(mended(file.text()))
+  expect Mending(reports).list() == "Reports to mend: 0 of {file.samples.size}\n"
+
+  // An order of fewer reports is the start of one of these.
+  alone = reports.map(report => old_writer.print([report]))
+  for positions in [[0, 1, 2], [0, 2, 1], [1, 0, 2], [1, 2, 0], [2, 0, 1], [2, 1, 0]] {
+    order = positions.filter(at => at < reports.size)
+    runs = old_writer.run(order.map(at => reports[at]))
+    expect runs.map(run => run.text) == order.map(at => alone[at])
+
+    // Each report finds the globals as the first did, so a longer order is no different.
+    expect runs.all(run => run.left == runs[0].found)
+  }
+}
+
+test "mending changes nothing that a report prints alone, but for a missing last form feed" (
+  file: BatchFile,
+) {
+  set_time_limit(120s)
+  given = batch.parse(file.text())
+  edited = batch.parse(mended(file.text()))
+  expect edited.map(new_writer.print) == given.map(new_writer.print)
+  for at, report in given {
+    before = old_writer.print([report])
+    form_feed = if before == "" or before.ends_with("\x0c") { "" } else { "\x0c" }
+    expect old_writer.print([edited[at]]) == before + form_feed
+  }
+}
+
+test "without any one of its edits, a report still leaves a global behind" (file: BatchFile) {
+  set_time_limit(120s)
+  text = file.text()
+  given = batch.parse(text)
+  needed = edits_in(text)
+  for at, left_out in needed {
+    position = given.find_last_where(each => each.steps[0].line_number <= left_out.line_number)
+      else panic("an edit is in a report")
+    reports = batch.parse(edits.apply(text, needed[..at] + needed[at + 1..]))
+    alone = old_writer.run([reports[position]])[0]
+    expect alone.left != alone.found
+  }
+}
+
+test "undoing just the listed edits gives back every byte of the batch" (file: BatchFile) {
+  text = file.text()
+  needed = edits_in(text)
+  edited = edits.apply(text, needed)
+  var lines = edited.split_inclusive('\n').map(line => copy line)
+  ending = if file.spellings[0].has_cr and text.has('\n') { "\r\n" } else { "\n" }
+
+  // The edits go down the file, so undoing one puts the next at its listed line.
+  for each in needed {
+    match each.change {
+      :eject_to_end => {
+        edit line = lines[each.line_number - 1]
+        expect line.trim() == "end"
+        line = line.replace("end", "eject")
+      }
+      :add_end => expect lines.remove(each.line_number) == "end{ending}"
+      :add_reset(global) => {
+        expect lines.remove(each.line_number) == "reset rw_{global.name}{ending}"
+      }
+    }
+  }
+
+  last = text.lines().size
+  gains_ending = not file.has_last_ending
+    and needed.any(each => each.line_number == last and each.change is not :eject_to_end)
+  expect lines.join("") == text + (if gains_ending { ending } else { "" })
 }
