@@ -31,7 +31,7 @@ expect_whole() {
 }
 
 # Wherever the memory runs out, a command prints what it would with no limit, or says that it can't.
-for command in print 'print --old' compare; do
+for command in print 'print --old' compare mend 'mend --edited'; do
   "$PROGRAM" $command batch > whole
 
   # The text is too long to be an answer.
@@ -49,3 +49,14 @@ for command in print 'print --old' compare; do
   run_within 400 "$command"
   expect_whole
 done
+
+# Each report fits by itself, but the narrow one doesn't once it has the wide one's labels.
+awk 'BEGIN {
+  print "report wide\nlabel-width 1000\nreport narrow"
+  for (i = 0; i < 20000; i++) print "row 0"
+}' > batch
+run_within 40 mend
+expect_no_answer
+"$PROGRAM" mend --edited batch > whole
+run_within 40 'mend --edited'
+expect_whole

@@ -29,6 +29,10 @@ expect_text out 'left by rent: rw_set_page_length at line 14'
 expect_text out 'statement is spoiled by refunds, through rw_running_sum'
 expect_text out 'Pages changed in 14 orders: 8 in the old writer, 0 in the replacement'
 expect_exit 0 "$PROGRAM" compare "$example" --order payroll,statement
+expect_exit 1 "$PROGRAM" mend "$example"
+expect_text out 'after line 18: add reset rw_page_length'
+"$PROGRAM" mend "$example" --edited > mended
+expect_exit 0 "$PROGRAM" compare mended
 
 for name in payroll rent refunds statement; do
   "$PROGRAM" print "$example" --old --order $name
@@ -73,13 +77,29 @@ expect_exit 1 "$PROGRAM" compare long
 expect_text out 'old writer: ledger, pages 1-3637'
 expect_text out 'left by slip: rw_row at line 2'
 
+expect_exit 1 "$PROGRAM" mend long
+expect_text out 'slip spoils ledger'
+
+# A thousand small reports, each of which leaves different values behind and spoils all the others.
+awk 'BEGIN {
+  for (i = 1; i <= 1000; i++) print "report r" i "\npage-length " 60 + i "\ngroup G" i "\nrow " i "\neject"
+}' > many
+expect_exit 1 "$PROGRAM" mend many
+expect_text out "r1000 spoils $(seq -f 'r%g' -s ', ' 999)"
+expect_text out 'Reports to mend: 1000 of 1000'
+"$PROGRAM" mend many --edited > mended
+expect_exit 0 "$PROGRAM" mend mended
+"$PROGRAM" print many > each_alone
+expect_exit 0 "$PROGRAM" print mended --old
+cmp each_alone out
+
 expect_exit 2 "$PROGRAM" print missing
 expect_text err 'no such file or folder'
 
 # Output that's lost is never taken for success, or for a changed page.
 if [ -c /dev/full ]; then
-  for command in print compare; do
-    expect_exit 3 sh -c '"$PROGRAM" "$1" pair > /dev/full' sh $command
+  for command in print compare mend 'mend --edited'; do
+    expect_exit 3 sh -c '"$PROGRAM" $1 pair > /dev/full' sh "$command"
     expect_text err 'the output is incomplete'
   done
 fi
