@@ -1,5 +1,5 @@
 // The edits to a batch file that stop a report from leaving globals behind.
-import ./batch { Report, Resettable }
+import ./batch { Report, Resettable, Step }
 import ./old_writer { Global }
 
 // An added line goes after the edit's line.
@@ -16,8 +16,37 @@ fn end_edit(report: Report) -> Edit {
   }
 }
 
+spec fn clears(change: Change, global: Global) -> Bool {
+  if change is :add_reset(reset) { reset == global } else { global is :line | :page }
+}
+
+// An `end` replaces an `eject` or goes between the other calls and the resets. A reset goes last.
+spec fn fits_at(planned: Edit, steps: [Step], at: Int) -> Bool {
+  0 <= at < steps.size and planned.line_number == steps[at].line_number and match planned.change {
+    :eject_to_end => steps[at].call is :eject
+    :add_end => steps[at].call is not :eject | :reset(_)
+      and every later in at + 1..steps.size { steps[later].call is :reset(_) }
+    :add_reset(_) => at == steps.size - 1
+  }
+}
+
 // `leftovers` are the globals that the report leaves behind when it's printed alone.
 pub fn for_report(report: Report, leftovers: [Global]) -> List<Edit> {
+  // Each leftover has an edit that clears it, and no edit is for anything else.
+  claim every global in leftovers {
+    any planned in result { clears(planned.change, global) }
+  }
+
+  claim every planned in result {
+    any global in leftovers { clears(planned.change, global) }
+  }
+
+  // Only the first edit can give an `end`, so it never goes under an added reset.
+  claim every at in 1..result.size { result[at].change is :add_reset(_) }
+  claim every planned in result {
+    any at in 0..report.steps.size { fits_at(planned, report.steps, at) }
+  }
+
   last = report.steps.last() else panic("a report's first call is its `report` line")
   var edits = List<Edit>()
   if leftovers.has(:line) or leftovers.has(:page) { edits.push(end_edit(report)) }
