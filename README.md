@@ -3,7 +3,7 @@
 An older C report writer (legacy/) keeps its line position, headings, subtotals, page number and
 settings in globals, so one report can spoil the next. This command keeps that writer's column
 formatting, and takes over page breaks and carried totals, with separate state for each report. It
-also finds which earlier calls spoiled a page in the old writer.
+also finds which earlier calls spoiled a page in the old writer, and mends the reports that made them.
 
 ## Running it
 `stet build` writes tmp/main, and needs Linux and a C compiler. Keep tmp/main.foreign beside the program.
@@ -12,11 +12,13 @@ also finds which earlier calls spoiled a page in the old writer.
     tmp/main print examples/month-end.batch --old --order rent,statement
     tmp/main compare examples/month-end.batch
     tmp/main compare examples/month-end.batch --order rent,statement
+    tmp/main mend examples/month-end.batch
+    tmp/main mend examples/month-end.batch --edited > mended.batch
 
 `print` uses the replacement, or the old writer with `--old`. A form feed ends each page.
 
 `compare` runs every ordered pair of reports, and the whole batch forward and backward, through both
-writers. To choose the orders yourself, give `--order` once for each. The last command above prints:
+writers. To choose the orders yourself, give `--order` once for each. The one above prints:
 
     In the order rent,statement
       old writer: statement, pages 1-2
@@ -32,8 +34,20 @@ For each changed page, it replays the report to find the fewest leftover globals
 page, and follows them back to their lines in the batch file. It also lists any report that the two
 writers print differently even alone, as when the old one strands a heading.
 
-The exit code is 1 if an order changed a page, 2 for bad input, 3 if output was lost, and 4 if the C
-code didn't answer, as when it crashes or runs out of memory.
+`mend` lists each report that leaves a global behind when it's printed alone, with the reports that it
+spoils by coming right before them, and the edits that cure it:
+
+    refunds spoils payroll, rent, statement
+      after line 24: add reset rw_running_sum
+    rent spoils statement
+      after line 18: add reset rw_page_length
+    Reports to mend: 2 of 4
+
+With `--edited`, it prints the whole batch with those edits made and every other byte as it was. It
+writes no file. Send its output to a new one, since a shell's `>` would empty the batch before it's read.
+
+The exit code is 1 if an order changed a page or `mend` listed a report, 2 for bad input, 3 if output
+was lost, and 4 if the C code didn't answer, as when it crashes or runs out of memory.
 
 ## A batch file
 Each line is one call to the old writer. Blank lines, and those that begin with #, are skipped. A
@@ -92,9 +106,28 @@ These are only tested:
   their named rows, and have to leave that global behind again.
 - Choosing the orders, and putting the findings into words.
 
+### `mend`
+These are proved of the edits for one report, given the globals that it leaves behind:
+- Each of those globals has an edit for it: an `end` for the line position or the page number, and its
+  own reset for any other. No edit is for a global that isn't left.
+- At most one edit gives an `end`, and it comes first. It replaces an `eject`, or goes after the last
+  call that isn't a reset. Each reset goes after the last call.
+
+These are only tested, on generated batch files and with the real C code:
+- Finding the globals that a report leaves, and that a reset puts just its own global back.
+- In the edited batch, no order changes a page in the old writer, and there's nothing more to mend.
+- Mending changes nothing that either writer prints for a report alone, except to add the old writer's
+  missing last form feed.
+- Without any one of its edits, a report still leaves a global behind.
+- `--edited` makes just the listed edits, and keeps every other byte.
+- The reports that are named as spoiled are those that `compare` finds changed, and the list's order.
+
 ## Speed
 A million rows print in about a second. `compare` takes about 10 seconds for 50 reports of 100 rows,
 and the number of pairs grows with the square of the reports. Each leftover global can double a
 report's replays: a million rows after one leftover take 6 seconds, and 50,000 after all nine take 40.
 If no report clears a sum or a page number, each is blamed on all before it: one order of 1,000 such
 reports prints 40 MB.
+
+For 1,000 small, untidy reports, `mend --edited` takes about a second. `mend` takes about 5, since it
+prints every other report after each untidy one, so its time grows with the square of the reports.
