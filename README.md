@@ -18,7 +18,7 @@ also finds which earlier calls spoiled a page in the old writer, and mends the r
 `print` uses the replacement, or the old writer with `--old`. A form feed ends each page.
 
 `compare` runs every ordered pair of reports, and the whole batch forward and backward, through both
-writers. To choose the orders yourself, give `--order` once for each. The one above prints:
+writers. To choose the orders yourself, give `--order` once for each. With the order above, it prints:
 
     In the order rent,statement
       old writer: statement, pages 1-2
