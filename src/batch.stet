@@ -17,6 +17,7 @@ pub type Call =
   | group(heading: Label)
   | row(label: Label, amount: Money)
   | subtotal
+  | new_page
   | total
   | eject
   | end
@@ -80,8 +81,11 @@ fn parse_call(word: Str, rest: Str) -> Call {
       (amount, label) = first_word(rest)
       :row(parse_label(label), Money.read(amount) else fail Problem.bad_amount)
     }
-    "subtotal" | "total" | "eject" | "end" if not rest.is_empty() => fail Problem.extra_words
+    "subtotal" | "new-page" | "total" | "eject" | "end" if not rest.is_empty() => {
+      fail Problem.extra_words
+    }
     "subtotal" => :subtotal
+    "new-page" => :new_page
     "total" => :total
     "eject" => :eject
     "end" => :end
@@ -97,6 +101,7 @@ table part_of(call: Call) -> Part {
   :begin(_) or :set_page_length(_) or :set_negatives(_) => :settings
   :set_label_width(_) or :set_amount_width(_) => :settings
   :group(_) or :row(_, _) or :subtotal        => :body
+  :new_page                                   => :body
   :total                                      => :total
   :eject or :end                              => :ending
   :reset(_)                                   => :resets
@@ -110,7 +115,7 @@ spec fn has_open_group(steps: [Step]) -> Bool {
   last = steps.last() else return false
   match last.call {
     :group(_) => true
-    :row(_, _) => has_open_group(steps[..steps.size - 1])
+    :row(_, _) | :new_page => has_open_group(steps[..steps.size - 1])
     else => false
   }
 }
@@ -199,7 +204,8 @@ fn Parser.add_line(edit self, line_number: Size, line: Str) {
 }
 
 pub fn parse(text: Str) -> List<Report> {
-  // Only rows come between a subtotal and its group's heading, and the total leaves no row out.
+  // Only rows and new pages come between a subtotal and its group's heading, and the total leaves
+  // no row out.
   claim if succeeds {
     every report in result {
       has_no_loose_subtotal(report.steps) and has_nothing_under_total(report.steps)

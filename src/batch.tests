@@ -84,6 +84,7 @@ fn source_of(call: Call) -> Text {
     :group(heading) => "group {heading}"
     :row(label, amount) => "row {amount} {label}"
     :subtotal => "subtotal"
+    :new_page => "new-page"
     :total => "total"
     :eject => "eject"
     :end => "end"
@@ -105,7 +106,7 @@ fn label_from(text: Str) -> Label {
 test "a report that's written out reads back as the same calls, each on its own line" (
   title: Text,
   settings: (PageLength, Width, Width, Negatives),
-  groups: List<(Text, List<(Text, i32)>, Bool)>,
+  groups: List<(Text, List<(Text, i32)>, Bool, Bool)>,
   resets: List<Resettable>,
 ) {
   var calls: List<Call> = [
@@ -115,9 +116,10 @@ test "a report that's written out reads back as the same calls, each on its own 
     :set_amount_width(settings.2),
     :set_negatives(settings.3),
   ]
-  for (heading, rows, has_subtotal) in groups {
+  for (heading, rows, has_new_page, has_subtotal) in groups {
     calls.push(:group(label_from(heading)))
     for (label, cents) in rows { calls.push(:row(label_from(label), Money.units(cents))) }
+    if has_new_page { calls.push(:new_page) }
     if has_subtotal { calls.push(:subtotal) }
   }
 
@@ -156,13 +158,28 @@ test "a reset names one of the seven globals that `end` doesn't clear" {
 }
 
 test "resets may follow any call, in any number and order" {
-  above = each("", "page-length 9", "group G", "row 1", "total", "eject", "end")
+  above = each("", "page-length 9", "group G", "row 1", "new-page", "total", "eject", "end")
   resets = "reset rw_heading\nreset  rw_negatives\nreset rw_heading"
   expect refusal("report a\n{above}\n{resets}\nreport b\nrow 1") is none
   expect refusal(resets) == (1, :no_report)
 }
 
 test "no other call may come under a reset" {
-  under = each("page-length 9", "group H", "row 1", "subtotal", "total", "eject", "end")
+  under = each("page-length 9", "group H", "row 1", "subtotal", "new-page", "total", "eject", "end")
   expect refusal("report a\ngroup G\nreset rw_negatives\n{under}") == (4, :under_reset)
+}
+
+test "new-page may come anywhere in the body, and neither opens nor closes a group" {
+  body = ["", "row 1", "group G", "row 2", "subtotal", "group H", "subtotal", "total"]
+  expect refusal("report a\npage-length 9\n" + body.join("\nnew-page\nnew-page\n")) is none
+  expect refusal("report a\nnew-page\nsubtotal") == (3, :no_group)
+  expect refusal("report a\ngroup G\nsubtotal\nnew-page\nsubtotal") == (5, :no_group)
+}
+
+test "new-page is refused outside the body, or with more on its line" {
+  setting = each("page-length 9", "label-width 9", "amount-width 9", "negatives minus")
+  expect refusal("report a\nnew-page\n{setting}") == (3, :out_of_order)
+  expect refusal("report a\n{each("total", "eject", "end")}\nnew-page") == (3, :out_of_order)
+  expect refusal("new-page") == (1, :no_report)
+  expect refusal("report a\nnew-page 2") == (2, :extra_words)
 }

@@ -10,6 +10,7 @@ test "a report that leaves nothing behind needs no edit" {
   body = each(
     "",
     "eject",
+    "new-page",
     "group G; row 1; subtotal; total; end",
     "page-length 60; negatives brackets; negatives minus",
     "row 5; row -5; end",
@@ -23,6 +24,11 @@ test "an eject is changed to end, and otherwise end goes after the last call tha
   expect described("report a; total; ; # eject") == "after line 2: add end"
   expect described("report a; total; # note; reset rw_heading; reset rw_negatives")
     == "after line 2: add end"
+}
+
+test "an end goes after a new-page, and never in its place" {
+  expect described("report a; row 0; new-page; reset rw_heading") == "after line 3: add end"
+  expect described("report a; row 0; new-page; eject") == "line 4: change eject to end"
 }
 
 test "resets go after the last call, in one order whatever order the calls had" {

@@ -157,7 +157,7 @@ pub fn of_steps(steps: [Step]) -> List<Entry> uses nothing {
         entries.push(Entry { place, line: :total(total) })
       }
       :begin(_) | :set_page_length(_) | :set_label_width(_) | :set_amount_width(_) => {}
-      :set_negatives(_) | :eject | :end | :reset(_) => {}
+      :set_negatives(_) | :new_page | :eject | :end | :reset(_) => {}
     }
   }
 

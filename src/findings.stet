@@ -14,7 +14,7 @@ table c_function(call: Call) -> Str {
   :row(_, _)           => "rw_row"
   :subtotal            => "rw_subtotal"
   :total               => "rw_total"
-  :eject               => "rw_eject"
+  :new_page or :eject  => "rw_eject"
   :end                 => "rw_end"
   :reset(_)            => "reset"
 }

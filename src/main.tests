@@ -348,3 +348,71 @@ test "mend --edited refuses a call under a reset" with scenarios {
       == refused("b.batch:4: only another reset may follow a reset in its report")
   })
 }
+
+const departments = """
+  report pay Payroll
+  label-width 16
+  amount-width 9
+  group Office
+  row 2400 Clerk
+  row 2150 Typist
+  subtotal
+  new-page
+  group Works
+  row 1800.50 Fitter
+  subtotal
+  total
+  end\n
+  """
+
+const departments_printed = """
+  Payroll             Page 1
+  --------------------------
+  Office
+    Clerk           2,400.00
+    Typist          2,150.00
+    Subtotal        4,550.00
+  Carried forward   4,550.00
+  \x0cPayroll             Page 2
+  --------------------------
+  Brought forward   4,550.00
+  Works
+    Fitter          1,800.50
+    Subtotal        1,800.50
+  Total             6,350.50
+  \x0c
+  """
+
+test "the old writer carries nothing forward at a new-page" with scenarios {
+  with_tool(() => {
+    write_file("b.batch", departments)
+    expected = departments_printed.replace("Carried forward   4,550.00\n", "")
+    expect run_command("print b.batch --old") == CommandResult { stdout: expected }
+  })
+}
+
+test "mend adds an end after a new-page" with scenarios {
+  with_tool(() => {
+    write_file(
+      "b.batch",
+      "report a\nrow 1 x\nnew-page\nreport b\nrow 2 y\nnew-page\ntotal\neject\n",
+    )
+    expected = """
+      a spoils b
+        after line 3: add end
+        after line 3: add reset rw_running_sum
+      b spoils a
+        line 8: change eject to end
+      Reports to mend: 2 of 2\n
+      """
+    expect run_command("mend b.batch") == CommandResult { exit_code: 1, stdout: expected }
+  })
+}
+
+test "a new-page under the total is refused" with scenarios {
+  with_tool(() => {
+    write_file("b.batch", "report a\nrow 1 x\ntotal\nnew-page\nend\n")
+    order = "a report has its settings, then groups and rows, then one total, then eject or end"
+    expect run_command("print b.batch") == refused("b.batch:4: {order}")
+  })
+}

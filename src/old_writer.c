@@ -41,6 +41,7 @@ static void make_call(Call call, const Globals *start) {
     case Call_row: rw_row(call.row.label.data, call.row.amount.units); break;
     case Call_subtotal: rw_subtotal(); break;
     case Call_total: rw_total(); break;
+    case Call_new_page:
     case Call_eject: rw_eject(); break;
     case Call_end: rw_end(); break;
     case Call_reset: restore(call.reset, *start); break;

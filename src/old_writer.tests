@@ -90,3 +90,9 @@ test "each report that's printed after another's leftovers comes out as it does 
   expect print_each_after(run(reports[..1])[0].left, reports[1..])
     == reports[1..].map(later => run([reports[0], later])[1].text)
 }
+
+test "new-page feeds out a page that has been begun, and leaves its group open" {
+  text = print(batch.parse("report a\nnew-page\ngroup G\nrow 1 x\nnew-page\nnew-page\nsubtotal"))
+  expect squeezed(text)
+    == "a Page 1|G|x 1.00|\x0ca Page 2|Brought forward 1.00|G (continued)|Subtotal 1.00"
+}
