@@ -5,8 +5,8 @@ import ./columns { Label, Line, Money }
 pub type Place = outside_group | opens_group(heading: Label) | inside_group(heading: Label)
 
 // A heading is never an entry by itself. It's part of its group's first entry, so a page break
-// can't come between them.
-pub data Entry { place: Place, line: Line }
+// can't come between them. A `new-page` between them counts as one above the heading.
+pub data Entry { place: Place, line: Line, starts_page: Bool }
   where line is :row(_, _, _) | :no_entries | :subtotal(_) | :total(_)
 
 // The lines that an entry stands for.
@@ -92,9 +92,22 @@ spec fn has_right_total(entries: [Entry]) -> Bool {
   }
 }
 
+// Where `new-page` has come since the last entry. A heading that's waiting for its first entry has
+// its own flag, since an empty group's "(no entries)" goes between the two.
+data Breaks { above_heading: Bool = false, above_next: Bool = false }
+
+fn Breaks.take_any(edit self) -> Bool {
+  taken = replace(edit self, Breaks {})
+  taken.above_heading or taken.above_next
+}
+
 // Gives a group that has printed nothing a line to go under its heading.
-fn close_group(edit entries: List<Entry>, edit place: Place) {
-  if place is :opens_group(_) { entries.push(Entry { place, line: :no_entries }) }
+fn close_group(edit entries: List<Entry>, edit place: Place, edit breaks: Breaks) {
+  starts_page = replace(edit breaks.above_heading, false)
+  if place is :opens_group(_) {
+    entries.push(Entry { place, line: :no_entries, starts_page })
+  }
+
   place = :outside_group
 }
 
@@ -117,7 +130,7 @@ pub fn of_steps(steps: [Step]) -> List<Entry> uses nothing {
   claim has_right_subtotals(result)
   claim has_right_total(result)
 
-  var entries = List<Entry>(), place = Place.outside_group
+  var entries = List<Entry>(), place = Place.outside_group, breaks = Breaks {}
   var subtotal: Money = 0, total: Money = 0
   for done, step in steps {
     invariant calls_behind(all_lines(entries)) + held_back(place) == printing_calls(steps[..done])
@@ -138,29 +151,32 @@ pub fn of_steps(steps: [Step]) -> List<Entry> uses nothing {
 
     match step.call {
       :group(heading) => {
-        close_group(edit entries, edit place)
+        close_group(edit entries, edit place, edit breaks)
         place = :opens_group(heading)
+        breaks = Breaks { above_heading: breaks.above_next }
         subtotal = 0
       }
       :row(label, amount) => {
-        entries.push(Entry { place, line: :row(label, amount, place is not :outside_group) })
+        line = Line.row(label, amount, place is not :outside_group)
+        entries.push(Entry { place, line, starts_page: breaks.take_any() })
         if place is :opens_group(heading) { place = :inside_group(heading) }
         subtotal += amount
         total += amount
       }
       :subtotal => {
-        entries.push(Entry { place, line: :subtotal(subtotal) })
+        entries.push(Entry { place, line: :subtotal(subtotal), starts_page: breaks.take_any() })
         place = :outside_group
       }
       :total => {
-        close_group(edit entries, edit place)
-        entries.push(Entry { place, line: :total(total) })
+        close_group(edit entries, edit place, edit breaks)
+        entries.push(Entry { place, line: :total(total), starts_page: breaks.take_any() })
       }
+      :new_page => breaks.above_next = true
       :begin(_) | :set_page_length(_) | :set_label_width(_) | :set_amount_width(_) => {}
-      :set_negatives(_) | :new_page | :eject | :end | :reset(_) => {}
+      :set_negatives(_) | :eject | :end | :reset(_) => {}
     }
   }
 
-  close_group(edit entries, edit place)
+  close_group(edit entries, edit place, edit breaks)
   entries
 }

@@ -416,3 +416,122 @@ test "a new-page under the total is refused" with scenarios {
     expect run_command("print b.batch") == refused("b.batch:4: {order}")
   })
 }
+
+test "new-page gives each department its own sheet" with scenarios {
+  with_tool(() => {
+    write_file("b.batch", departments)
+    expect run_command("print b.batch") == CommandResult { stdout: departments_printed }
+  })
+}
+
+test "a group runs over a new-page as it does over any other break" with scenarios {
+  with_tool(() => {
+    write_file(
+      "b.batch",
+      "report a\nlabel-width 16\namount-width 9\n"
+        + "group Sales\nrow 10 North\nnew-page\n"
+        + "row -2.50 South\nnew-page\nsubtotal\nnew-page\ntotal\nend\n",
+    )
+    expected = """
+      a                   Page 1
+      --------------------------
+      Sales
+        North              10.00
+      Carried forward      10.00
+      \x0ca                   Page 2
+      --------------------------
+      Brought forward      10.00
+      Sales (continued)
+        South              -2.50
+      Carried forward       7.50
+      \x0ca                   Page 3
+      --------------------------
+      Brought forward       7.50
+      Sales (continued)
+        Subtotal            7.50
+      Carried forward       7.50
+      \x0ca                   Page 4
+      --------------------------
+      Brought forward       7.50
+      Total                 7.50
+      \x0c
+      """
+    expect run_command("print b.batch") == CommandResult { stdout: expected }
+  })
+}
+
+test "new-page never makes an empty page" with scenarios {
+  with_tool(() => {
+    write_file(
+      "b.batch",
+      "report a\nlabel-width 16\namount-width 9\n"
+        + "new-page\nrow 1 x\nnew-page\n# again\nnew-page\nrow 2 y\nnew-page\nend\n"
+        + "report blank\nnew-page\nend\n",
+    )
+    expected = """
+      a                   Page 1
+      --------------------------
+      x                     1.00
+      Carried forward       1.00
+      \x0ca                   Page 2
+      --------------------------
+      Brought forward       1.00
+      y                     2.00
+      \x0c
+      """
+    expect run_command("print b.batch") == CommandResult { stdout: expected }
+  })
+}
+
+test "a new-page where the page was full makes one break, and full pages still break"
+    with scenarios {
+  with_tool(() => {
+    write_file(
+      "b.batch",
+      "report a\npage-length 6\nlabel-width 16\namount-width 9\n"
+        + "row 1 p\nrow 2 q\nrow 3 r\nnew-page\nrow 4 s\nnew-page\n"
+        + "row 5 t\nrow 6 u\nrow 7 v\ntotal\nend\n",
+    )
+    expected = """
+      a                   Page 1
+      --------------------------
+      p                     1.00
+      q                     2.00
+      r                     3.00
+      Carried forward       6.00
+      \x0ca                   Page 2
+      --------------------------
+      Brought forward       6.00
+      s                     4.00
+      Carried forward      10.00
+      \x0ca                   Page 3
+      --------------------------
+      Brought forward      10.00
+      t                     5.00
+      u                     6.00
+      Carried forward      21.00
+      \x0ca                   Page 4
+      --------------------------
+      Brought forward      21.00
+      v                     7.00
+      Total                28.00
+      \x0c
+      """
+    expect run_command("print b.batch") == CommandResult { stdout: expected }
+  })
+}
+
+test "compare lists a new-page as a difference between the writers" with scenarios {
+  with_tool(() => {
+    write_file("b.batch", departments)
+    expected = """
+      Printed alone, the writers differ
+        pay, page 1
+          page 1, line 7, old         |(end of page)
+          page 1, line 7, replacement |Carried forward   4,550.00
+
+      Pages changed in 1 order: 0 in the old writer, 0 in the replacement\n
+      """
+    expect run_command("compare b.batch --order pay") == CommandResult { stdout: expected }
+  })
+}

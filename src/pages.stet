@@ -117,7 +117,8 @@ fn Pager.add(edit self, entry: Entry) {
   claim @entries() == (old self).entries() + [entry.line]
   claim @body() == (old self).body() + lines_of(entry)
 
-  if not @has_room_for(entry) {
+  // Only the first page can have nothing under its title and rule, and then it needs no break.
+  if not @has_room_for(entry) or (entry.starts_page and @page.size > 2) {
     @finished.push(@page + [:carried_forward(@total)])
     @page = [:title(@title, @finished.size + 1), :rule, :brought_forward(@total)]
     if entry.place is :inside_group(heading) { @page.push(:continued(heading)) }

@@ -34,3 +34,44 @@ test "a heading moves to the next page only if its first line doesn't fit" {
 }
 
 test "a report with nothing to say has no pages" { expect pages_of("end", 6).is_empty() }
+
+// Sketches a report's pages without their titles and carried totals. Its lines end with `;`.
+fn sketch(calls: Str) -> Text {
+  sketches = pages_of(calls.replace(";", "\n"), 60)
+    .map(page => { page.filter_map(line => label_on(line)).join(" ") })
+
+  sketches.join(" | ")
+}
+
+fn label_on(line: Line) -> Text? {
+  match line {
+    :heading(label) | :row(label, _, _) => "{label}"
+    :continued(heading) => "({heading})"
+    :no_entries => "empty"
+    :subtotal(_) => "subtotal"
+    :total(_) => "total"
+    :title(_, _) | :rule | :brought_forward(_) | :carried_forward(_) => none
+  }
+}
+
+test "a new-page between a heading and its first line takes the heading along" {
+  expect sketch("row 1 a; group G; new-page; row 2 b") == "a | G b"
+  expect sketch("row 1 a; group G; new-page; subtotal") == "a | G subtotal"
+  expect sketch("row 1 a; new-page; group G; new-page; row 2 b; row 3 c") == "a | G b c"
+  expect sketch("group F; group G; new-page; row 2 b") == "F empty | G b"
+  expect sketch("group G; new-page; row 2 b") == "G b"
+}
+
+test "an empty group stays on its own side of a new-page" {
+  expect sketch("row 1 a; group G; new-page; group H; row 2 b") == "a G empty | H b"
+  expect sketch("row 1 a; new-page; group G; group H; row 2 b") == "a | G empty H b"
+  expect sketch("row 1 a; new-page; group G; new-page; total") == "a | G empty | total"
+  expect sketch("row 1 a; new-page; group G") == "a | G empty"
+  expect sketch("row 1 a; group G; new-page") == "a G empty"
+}
+
+test "a new-page with nothing above or under it does nothing" {
+  expect sketch("new-page; total") == "total"
+  expect sketch("group G; row 1 a; new-page; new-page; eject") == "G a"
+  expect pages_of("new-page", 6).is_empty()
+}
