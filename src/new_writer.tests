@@ -58,7 +58,7 @@ test "every row is printed once, and every total is the sum of its rows" (sample
 test "a tidy report is the old writer's, byte for byte, unless that strands a heading" (
   sample: Sample,
 ) {
-  var tidy = sample
+  var tidy = Sample { ..sample, new_pages: [] }
   for edit section in tidy.sections { section.has_subtotal = true }
   reports = samples.reports([tidy])
   var old_text = old_writer.print(reports)
@@ -67,6 +67,40 @@ test "a tidy report is the old writer's, byte for byte, unless that strands a he
   if tidy.ending is none and old_text != "" { old_text.push('\x0c') }
   is_stranded = read_pages(old_text).any(page => ends_with_heading(page))
   expect (print(reports[0]) == old_text) == not is_stranded
+}
+
+fn without_carried_forward(text: Str) -> List<List<List<Str>>> {
+  read_pages(text).map(page => page.filter(line => line[0] != "Carried"))
+}
+
+test "with new-page, a tidy report is still the old writer's, but for the totals carried forward" (
+  sample: Sample,
+) {
+  var tidy = sample
+  for edit section in tidy.sections { section.has_subtotal = true }
+  reports = samples.reports([tidy])
+  old_text = old_writer.print(reports)
+  new_text = print(reports[0])
+  is_stranded = read_pages(old_text).any(page => ends_with_heading(page))
+  expect (without_carried_forward(new_text) == without_carried_forward(old_text)) == not is_stranded
+}
+
+// Returns each page's headings and entries, without what a break adds.
+fn bodies_in(text: Str) -> List<List<Text>> {
+  read_pages(text).map(page => {
+    lines = page[2..].filter(line => line[0] is not "Brought" | "Carried")
+    lines.filter(line => not line.has("(continued)")).map(line => line.join(" "))
+  })
+}
+
+test "new-page leaves no page empty, and changes no heading, row, subtotal or total" (
+  sample: Sample,
+) {
+  bodies = bodies_in(print(samples.reports([sample])[0]))
+  expect bodies.all(body => not body.is_empty())
+
+  without = bodies_in(print(samples.reports([Sample { ..sample, new_pages: [] }])[0]))
+  expect bodies.flat_map(body => body) == without.flat_map(body => body)
 }
 
 test "the default page is as long as the old writer's" {

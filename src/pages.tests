@@ -75,3 +75,74 @@ test "a new-page with nothing above or under it does nothing" {
   expect sketch("group G; row 1 a; new-page; new-page; eject") == "G a"
   expect pages_of("new-page", 6).is_empty()
 }
+
+// A plain model of where pages break. It takes a report's calls as letters: g for a group, r for a
+// row, s for a subtotal, t for the total and | for a new-page. It gives each page's lines, with e
+// for "(no entries)" and c for a continued heading.
+fn modeled_pages(letters: Str, length: Int) -> List<Text> {
+  var text = "{letters}."
+  for _ in 0..letters.size { text = text.replace("||", "|") }
+  for _ in 0..2 {
+    for next in ["g", "t", ".", "|g", "|t", "|."] { text = text.replace("g{next}", "ge{next}") }
+  }
+
+  text = text.replace("g|", "|g").replace(".", "")
+  var pages = List<Text>(), is_in_group = false
+  for part in text.split('|') {
+    for at, letter in part.char_list() {
+      is_first_page = pages.size == 1
+      used = (pages.last()?.size else 0) + if is_first_page { 2 } else { 3 }
+      needed = if letter == 'g' { 2 } else { 1 }
+      if at == 0 or used + needed + 1 > length {
+        pages.push(if is_in_group and letter is 'r' | 's' { "c" } else { "" })
+      }
+
+      pages[pages.size - 1].push_char(letter)
+      if letter is not 'r' { is_in_group = letter == 'g' }
+    }
+  }
+
+  pages
+}
+
+table letter_of(line: Line) -> Str {
+  :heading(_)   => "g"
+  :continued(_) => "c"
+  :row(_, _, _) => "r"
+  :no_entries   => "e"
+  :subtotal(_)  => "s"
+  :total(_)     => "t"
+  else          => ""
+}
+
+table call_of(letter: Char) -> Str {
+  'g'  => "group G"
+  'r'  => "row 1"
+  's'  => "subtotal"
+  't'  => "total"
+  else => "new-page"
+}
+
+// Every body of up to this many calls in which each subtotal has an open group.
+fn all_bodies(max_size: Int) -> List<Text> {
+  var bodies: List<Text> = [""]
+  for size in 0..max_size {
+    for body in bodies.filter(each => each.size == size) {
+      bodies += ["{body}g", "{body}r", "{body}|"]
+      if body.trim_chars(ascii_set("r|")).ends_with("g") { bodies.push("{body}s") }
+    }
+  }
+
+  bodies
+}
+
+test "every short report breaks just where a plain model does" {
+  length = each(6, 7, 60)
+  total = each("", "t")
+  for body in all_bodies(7) {
+    letters = body + total
+    printed = pages_of(letters.char_list().map(call_of).join("\n"), length)
+    expect (letters, printed.map(page => page.map(letter_of).join("")))
+      == (letters, modeled_pages(letters, length))
+  }
+}

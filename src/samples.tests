@@ -6,6 +6,7 @@ import ./columns { Negatives }
 pub type ShortPage = Int where 6 <= it <= 10
 pub type NarrowColumn = Int where 8 <= it <= 16
 pub type SmallAmount = Int where -2 <= it <= 2
+pub type BodyPosition = Int where 0 <= it <= 50
 pub type Ending = end | eject
 
 pub data Section { is_group: Bool, amounts: List<SmallAmount>, has_subtotal: Bool }
@@ -17,10 +18,23 @@ pub data Sample {
   amount_width: NarrowColumn?,
   negatives: Negatives?,
   sections: List<Section>,
+  new_pages: List<BodyPosition>,  // These wrap around at the end of the body.
   has_total: Bool,
   ending: Ending?,
   resets: List<Resettable>,
-} where sections.size <= 5 and resets.size <= 3
+} where sections.size <= 5 and new_pages.size <= 3 and resets.size <= 3
+
+fn Sample.body(self) -> List<Text> {
+  var lines = List<Text>()
+  for number, section in @sections {
+    if section.is_group { lines.push("group G{number}\n") }
+    for at, amount in section.amounts { lines.push("row {amount} r{number}.{at}\n") }
+    if section.is_group and section.has_subtotal { lines.push("subtotal\n") }
+  }
+
+  for position in @new_pages { lines.insert(position % (lines.size + 1), "new-page\n") }
+  lines
+}
 
 pub fn Sample.source(self, name: Str) -> Text {
   var text = "report {name}\n"
@@ -28,12 +42,7 @@ pub fn Sample.source(self, name: Str) -> Text {
   if @label_width is some(width) { text.add("label-width {width}\n") }
   if @amount_width is some(width) { text.add("amount-width {width}\n") }
   if @negatives is some(negatives) { text.add("negatives {negatives.name}\n") }
-  for number, section in @sections {
-    if section.is_group { text.add("group G{number}\n") }
-    for at, amount in section.amounts { text.add("row {amount} r{number}.{at}\n") }
-    if section.is_group and section.has_subtotal { text.add("subtotal\n") }
-  }
-
+  text.add(@body().join(""))
   if @has_total { text.add("total\n") }
   if @ending is some(ending) { text.add("{ending.name}\n") }
   for global in @resets { text.add("reset rw_{global.name}\n") }

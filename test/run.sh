@@ -80,6 +80,17 @@ expect_text out 'left by slip: rw_row at line 2'
 expect_exit 1 "$PROGRAM" mend long
 expect_text out 'slip spoils ledger'
 
+# A page for each of 100,000 departments.
+awk 'BEGIN {
+  print "report pay"
+  for (i = 1; i <= 100000; i++) print "new-page\ngroup D" i "\nnew-page\nrow 1.25 Clerk\nsubtotal"
+  print "total\nend"
+}' > departments
+expect_exit 0 "$PROGRAM" print departments
+[ "$(grep -c 'Page' out)" = 100000 ]
+[ "$(grep -c 'Carried forward' out)" = 99999 ]
+expect_text out 'Total                                125,000.00'
+
 # A thousand small reports, each of which leaves different values behind and spoils all the others.
 awk 'BEGIN {
   for (i = 1; i <= 1000; i++) print "report r" i "\npage-length " 60 + i "\ngroup G" i "\nrow " i "\neject"
