@@ -92,6 +92,29 @@ spec fn has_right_total(entries: [Entry]) -> Bool {
   }
 }
 
+spec fn call_count(entries: [Entry]) -> Int { calls_behind(all_lines(entries)).size }
+
+// Whether some `new-page` has just this many headings, rows, subtotals and totals above it.
+spec fn has_new_page_at(steps: [Step], count: Int) -> Bool {
+  claim if result { count <= printing_calls(steps).size }
+
+  last = steps.last() else return false
+  above = steps[..steps.size - 1]
+  has_new_page_at(above, count) or (last.call is :new_page and printing_calls(above).size == count)
+}
+
+// An entry has two calls if it's a heading with a row or a subtotal.
+spec fn is_under_new_page(entry: Entry, calls_above: Int, steps: [Step]) -> Bool {
+  has_new_page_at(steps, calls_above)
+    or (call_count([entry]) == 2 and has_new_page_at(steps, calls_above + 1))
+}
+
+spec fn has_right_breaks(entries: [Entry], steps: [Step]) -> Bool {
+  every at, entry in entries {
+    entry.starts_page == is_under_new_page(entry, call_count(entries[..at]), steps)
+  }
+}
+
 // Where `new-page` has come since the last entry. A heading that's waiting for its first entry has
 // its own flag, since an empty group's "(no entries)" goes between the two.
 data Breaks { above_heading: Bool = false, above_next: Bool = false }
@@ -130,6 +153,9 @@ pub fn of_steps(steps: [Step]) -> List<Entry> uses nothing {
   claim has_right_subtotals(result)
   claim has_right_total(result)
 
+  // An entry starts a page just if a `new-page` comes right above it, or right under its heading.
+  claim has_right_breaks(result, steps)
+
   var entries = List<Entry>(), place = Place.outside_group, breaks = Breaks {}
   var subtotal: Money = 0, total: Money = 0
   for done, step in steps {
@@ -139,6 +165,15 @@ pub fn of_steps(steps: [Step]) -> List<Entry> uses nothing {
     invariant marks_only_empty_groups(entries)
     invariant has_right_subtotals(entries)
     invariant has_right_total(entries)
+    invariant has_right_breaks(entries, steps[..done])
+    invariant every at, entry in entries {
+      0 < call_count([entry]) <= call_count(entries) - call_count(entries[..at])
+    }
+
+    invariant breaks.above_next
+      == has_new_page_at(steps[..done], printing_calls(steps[..done]).size)
+    invariant breaks.above_heading
+      == (place is :opens_group(_) and has_new_page_at(steps[..done], call_count(entries)))
     invariant subtotal.units
       == if place is :opens_group(_) { 0 } else { cents_since_heading(entries) }
     invariant total.units == cents_in(entries)

@@ -52,6 +52,17 @@ spec fn is_too_full(page: [Line], next: Entry, length: Int) -> Bool {
   page.size + lines_of(next).size > length
 }
 
+spec fn needs_break(page: [Line], next: Entry, length: Int) -> Bool {
+  next.starts_page or is_too_full(page, next, length)
+}
+
+// No entry that should start a page is under another on this one, whose first is `body[first]`.
+spec fn misses_no_break(page: [Line], body: [Entry], first: Int) -> Bool {
+  every at, entry in body {
+    if first < at < first + entries_in(page).size { not entry.starts_page }
+  }
+}
+
 spec fn is_titled(page: [Line], title: Label, number: Int) -> Bool {
   page.size >= 2
     and page[0] is :title(text, printed)
@@ -94,13 +105,19 @@ type Pager {
   claim every at in 1..@finished.size {
     @added.get(entries_on(@finished[..at]).size) is some(next)
       and resumes_with(@finished[at], next)
-      and is_too_full(@finished[at - 1], next, @length)
+      and needs_break(@finished[at - 1], next, @length)
   }
   claim if @finished.last() is some(previous) {
     @added.get(entries_on(@finished).size) is some(next)
       and resumes_with(@page, next)
-      and is_too_full(previous, next, @length)
+      and needs_break(previous, next, @length)
   }
+  claim every page in @finished { entries_in(page).size > 0 }
+  claim (entries_in(@page).size > 0) == (@page.size > 2)
+  claim every at, page in @finished {
+    misses_no_break(page, @added, entries_on(@finished[..at]).size)
+  }
+  claim misses_no_break(@page, @added, entries_on(@finished).size)
 
 spec fn Pager.entries(self) -> [Line] { entries_on(@finished) + entries_in(@page) }
 spec fn Pager.body(self) -> [Line] { body_on(@finished) + body_in(@page) }
@@ -114,6 +131,7 @@ fn Pager.has_room_for(self, entry: Entry) -> Bool {
 fn Pager.add(edit self, entry: Entry) {
   claim @length == old @length and @title == old @title
   claim @added == old @added + [entry]
+  claim entries_in(@page).size > 0
   claim @entries() == (old self).entries() + [entry.line]
   claim @body() == (old self).body() + lines_of(entry)
 
@@ -151,14 +169,18 @@ pub fn lay_out(title: Label, body: [Entry], length: PageLength) -> List<Page> us
   // Each group's heading is printed once, just before its first entry.
   claim body_on(result) == all_lines(body)
 
-  // A page is broken only if the next entry, with its heading, doesn't fit. That entry begins the
-  // next page, under its own group's heading, which is "(continued)" only if the group began
-  // earlier.
+  // A page is broken only if the next entry starts a page or, with its heading, doesn't fit. That
+  // entry begins the next page, under its own group's heading, which is "(continued)" only if the
+  // group began earlier.
   claim every at in 1..result.size {
     body.get(entries_on(result[..at]).size) is some(next)
       and resumes_with(result[at], next)
-      and is_too_full(result[at - 1], next, length)
+      and needs_break(result[at - 1], next, length)
   }
+
+  // An entry that starts a page is the first on its page, and yet no page is without an entry.
+  claim every at, page in result { misses_no_break(page, body, entries_on(result[..at]).size) }
+  claim every page in result { entries_in(page).size > 0 }
 
   // Pages have the report's title, are numbered from 1, and have no lines but the ones above.
   claim result.is_empty() == body.is_empty()
@@ -172,6 +194,7 @@ pub fn lay_out(title: Label, body: [Entry], length: PageLength) -> List<Page> us
   var pager = Pager { title, length, page: [:title(title, 1), :rule] }
   for at, entry in body {
     invariant pager.added == body[..at]
+    invariant at == 0 or entries_in(pager.page).size > 0
     invariant pager.entries() == body[..at].map(each => each.line)
     invariant pager.body() == all_lines(body[..at])
 
