@@ -58,9 +58,16 @@ report's lines come in the order below, and all but the first are optional.
 | `report NAME TITLE` | Begins a report. |
 | `page-length 60`, `label-width 32`, `amount-width 14`, `negatives minus` | Settings, shown with their defaults. Negatives can also be `brackets`. |
 | `group HEADING`, `row AMOUNT LABEL`, `subtotal` | The body. A subtotal closes its group. |
+| `new-page` | Ends the page. It may come anywhere in the body, and doesn't close a group. In the old writer, it's the same call as `eject`. |
 | `total` | Prints the sum of all the rows. |
 | `end` or `eject` | Feeds out the page. In the old writer, only `end` restarts the page numbers. |
 | `reset GLOBAL` | In the old writer, puts one global back to its starting value: `rw_page_length`, `rw_label_width`, `rw_amount_width`, `rw_negatives`, `rw_heading`, `rw_group_sum` or `rw_running_sum`. Any number may come last. The replacement ignores them. |
+
+In the replacement, a `new-page` makes an ordinary break, with carried totals and "(continued)". It does
+nothing if its report prints nothing above it or nothing under it, and several in a row make one break.
+If it comes between a heading and its first row or subtotal, the heading goes to the new page too. The
+old writer prints no "Carried forward" at a `new-page`, so `compare` lists that page as one on which the
+writers differ.
 
 ## What's proved, and what's tested
 ### The replacement
@@ -73,8 +80,11 @@ any report and any page length. An entry is a row, a subtotal, a total, or an em
 - A heading always has an entry right under it, on the same page.
 - At every page break, the total carried forward and the total brought forward are both the exact sum
   of the rows so far.
-- No page is longer than its page length, and a page is broken only if the next entry, with its heading,
-  wouldn't fit above the carried total.
+- No page is longer than its page length, and a page is broken only at a `new-page`, or if the next
+  entry, with its heading, wouldn't fit above the carried total.
+- The next heading, row, subtotal or total after a `new-page` comes first on its page, except that a
+  group's first row or subtotal brings its heading along.
+- Every page has an entry, so none has only its title and carried totals.
 - A group that runs over has its own heading repeated as "(continued)", and no other page has one.
 - Pages have the report's title, are numbered from 1, and have no other lines.
 - The formatter is called once for a report, with pages and settings that depend on that report alone,
@@ -85,7 +95,9 @@ These are only tested, mostly on generated reports and with the real C code:
   it gets a new process for each report. test/run.sh tries each of them on the built program.
 - Reading a batch's lines as the right calls, and refusing amounts that would overflow. Sums are also
   checked for overflow as they run.
-- Turning pages into text, which matches the old writer's for a tidy report with no stranded heading.
+- Turning pages into text, which matches the old writer's for a tidy report with no stranded heading,
+  apart from "Carried forward" at a `new-page`.
+- The printed rows, subtotals and totals are the same with and without a report's `new-page` lines.
 - Passing each call to the C code, and its answer back, through src/crashes.stet.
 - Choosing the reports for `--order`, writing their text out, and the exit codes. test/c_failures.sh
   runs the C code out of memory under each command.
@@ -123,11 +135,11 @@ These are only tested, on generated batch files and with the real C code:
 - The reports that are named as spoiled are those that `compare` finds changed, and the list's order.
 
 ## Speed
-A million rows print in about a second. `compare` takes about 10 seconds for 50 reports of 100 rows,
-and the number of pairs grows with the square of the reports. Each leftover global can double a
-report's replays: a million rows after one leftover take 6 seconds, and 50,000 after all nine take 40.
-If no report clears a sum or a page number, each is blamed on all before it: one order of 1,000 such
-reports prints 40 MB.
+A million rows print in about a second, or in 3 seconds and 1 GB with a `new-page` after each. `compare`
+takes about 10 seconds for 50 reports of 100 rows, and the number of pairs grows with the square of the
+reports. Each leftover global can double a report's replays: a million rows after one leftover take 6
+seconds, and 50,000 after all nine take 40. If no report clears a sum or a page number, each is blamed
+on all before it: one order of 1,000 such reports prints 40 MB.
 
 For 1,000 small, untidy reports, `mend --edited` takes about a second. `mend` takes about 5, since it
 prints every other report after each untidy one, so its time grows with the square of the reports.
