@@ -71,22 +71,23 @@ writers differ.
 
 ## What's proved, and what's tested
 ### The replacement
-The proofs begin at a report's calls, as parsed, and stop at the call to the C formatter. They hold for
-any report and any page length. An entry is a row, a subtotal, a total, or an empty group's
-"(no entries)".
-- Every heading, row, subtotal and total is on the pages once, in order, and each row is in its own
-  group. Only an empty group says "(no entries)".
+These are proved of the pages that are handed to the C formatter, for any report and any page length.
+Reading the batch before that, and printing the pages after it, are only tested. An entry is a row, a
+subtotal, a total, or an empty group's "(no entries)".
+- Every heading, row, subtotal and total is on the pages once, in order, and each row stays in the group
+  that the report put it in. Only an empty group says "(no entries)".
 - A subtotal is the exact sum of its group's rows, and the total is that of all the report's rows.
 - A heading always has an entry right under it, on the same page.
 - At every page break, the total carried forward and the total brought forward are both the exact sum
   of the rows so far.
 - No page is longer than its page length, and a page is broken only at a `new-page`, or if the next
   entry, with its heading, wouldn't fit above the carried total.
-- The next heading, row, subtotal or total after a `new-page` comes first on its page, except that a
-  group's first row or subtotal brings its heading along.
+- The next heading, row, subtotal or total after a `new-page` starts a page. If that's a group's first
+  row or subtotal, the page starts at the group's heading, even though it's above the `new-page`.
 - Every page has an entry, so none has only its title and carried totals.
-- A group that runs over has its own heading repeated as "(continued)", and no other page has one.
-- Pages have the report's title, are numbered from 1, and have no other lines.
+- A group that runs over has its heading repeated with "(continued)", and no other heading is repeated.
+- Each page begins with the report's title, its number, counted from 1, and a line of dashes. It has no
+  lines but those that this list names.
 - The formatter is called once for a report, with pages and settings that depend on that report alone,
   and its answer is the report's text.
 
@@ -95,35 +96,37 @@ These are only tested, mostly on generated reports and with the real C code:
   it gets a new process for each report. test/run.sh tries each of them on the built program.
 - Reading a batch's lines as the right calls, and refusing amounts that would overflow. Sums are also
   checked for overflow as they run.
-- Turning pages into text, which matches the old writer's for a tidy report with no stranded heading,
-  apart from "Carried forward" at a `new-page`.
+- Turning pages into text. It matches the old writer's if every group has a subtotal and the old writer
+  leaves no heading alone, apart from "Carried forward" at a `new-page` and a missing last form feed.
 - The printed rows, subtotals and totals are the same with and without a report's `new-page` lines.
 - Passing each call to the C code, and its answer back, through src/crashes.stet.
 - Choosing the reports for `--order`, writing their text out, and the exit codes. test/c_failures.sh
   runs the C code out of memory under each command.
 
 ### `compare`
-These are proved of the search for one report's changed pages, whatever the C code answers:
-- Each page that differs from the report printed alone is listed once, and no other page is.
-- A page's named globals gave that very page in a replay, and every smaller candidate set was replayed
-  and didn't.
+To explain a changed page, `compare` replays the report in the old writer with different sets of the
+globals that were left behind. These are proved of that search, given the text that the old writer prints:
+- Each page that differs from the report printed alone is found once, and no other page is.
+- The globals that are named for a page gave that very page in a replay, and no smaller set that the
+  search tries does.
 
 That some set gives each changed page is checked on every run, and the program stops if none does.
 
 These are only tested:
-- The candidates are all the sets of leftovers, so the named globals are the fewest. On generated
-  batches, each changed page is tried with every smaller set of the nine globals.
+- No set is left out of the search, so the named globals are the fewest. On generated batches, each
+  changed page is tried with every smaller set of the nine globals.
 - Running and replaying the old writer, and splitting its text into pages.
-- Following a global back to its calls. The reports that are named are run by themselves, with just
-  their named rows, and have to leave that global behind again.
-- Choosing the orders, and putting the findings into words.
+- Which earlier reports and lines are blamed. The reports that are named are run by themselves, with
+  just their named rows, and have to leave that global behind again.
+- Choosing the orders, and listing and counting the pages that were found.
 
 ### `mend`
-These are proved of the edits for one report, given the globals that it leaves behind:
-- Each of those globals has an edit for it: an `end` for the line position or the page number, and its
-  own reset for any other. No edit is for a global that isn't left.
-- At most one edit gives an `end`, and it comes first. It replaces an `eject`, or goes after the last
-  call that isn't a reset. Each reset goes after the last call.
+These are proved of the list of edits for one report, given the globals that it leaves behind. That the
+edits cure the report is only tested.
+- Each of those globals gets an edit: an `end` for the line position or the page number, and a reset
+  for any other. No edit is for a global that isn't left behind.
+- A report is given at most one `end`, as its first edit. It replaces an `eject`, or goes after the last
+  call that isn't a reset. Each added reset goes after the last call.
 
 These are only tested, on generated batch files and with the real C code:
 - Finding the globals that a report leaves, and that a reset puts just its own global back.
