@@ -47,3 +47,55 @@ These look deliberate, but could hurt a user.
   closed output.
 - Size: 3 million rows print in 2.5 s, and 1 GB of text in 6 s. 20,000 small reports print in 19 s.
   `mend` takes 56 s on 1,000 untidy reports of 100 rows.
+
+## 2027-01-07, second review, at 1879542
+One more bug of speed. No wrong answer was found. The code hasn't changed since the review above, so
+its bug is still open.
+
+### Bug: `mend` takes 4 minutes on 1,000 payslips and one long ledger
+The input is 10 MB. Each payslip leaves the same label width behind, and the ledger is tidy:
+
+    awk 'BEGIN {
+      for (i = 0; i < 1000; i++) print "report slip" i "\nlabel-width 24\nrow 2400 Pay\ntotal\nend"
+      print "report ledger"
+      for (i = 0; i < 500000; i++) print "row 1.25 Item " i
+      print "total\nend"
+    }' > mixed.batch
+    tmp/main mend mixed.batch
+
+- **Right:** an answer in seconds. Both parts are within sizes that README.md times at a few seconds,
+  and the answer is the same for every payslip: it spoils the ledger. README.md does say that `mend`
+  prints every other report after each untidy one, but warns only of the number of reports.
+- **Seen:** 241 s on 4 cores. Without the ledger, `mend` takes 4 s. On the whole batch, `print` and
+  `mend --edited` each take under 2 s.
+
+### For the owner to decide
+- **`compare` is slow on a few hundred reports, even if all are tidy.** 100 payslips of two rows take
+  21 s and 200 take 87 s, to find nothing. By the square that README.md names, 1,000 would take over
+  half an hour. Memory grows that way too, which it doesn't say: 0.5 GB for 3,000 and 1.9 GB for 6,000,
+  in runs that I stopped early. Even `--order r0,r1` takes 27 s if the batch has 20,000 reports.
+- **`compare` can exit 0 though some order changes a page,** since it tries only the pairs and the
+  whole batch both ways. Take three reports in this order, each with a row, `total` and `end`: `slip`,
+  with `reset rw_label_width`; `wide`, with `label-width 33` and `amount-width 13`; and `bill`. `compare`
+  finds nothing, but `--order wide,slip,bill` changes `bill`. `mend` does list `wide`, as spoiling "no
+  other report". The widths have to cancel, so this should be rare.
+- **`print --order rent --order payroll` prints only payroll, and exits 0.** `compare` takes every
+  `--order`, so a user may expect both reports, or a refusal.
+- **On a shared sheet, `compare` counts lines from the later report's first.** After `report a`, `row 1`
+  with no `end`, the next report's first row is quoted as "page 1, line 1", but is the sheet's line 4.
+- **A label with a left-to-right or right-to-left mark is refused,** as "a tab or another control
+  character". Those marks are invisible, and can come with pasted Hebrew or Arabic names.
+- **Killing all of the program's helper processes gives exit code 101,** which README.md doesn't list.
+  Killing one C call gives 4, as it says.
+
+### What was tried
+- 1,305 random batches of 3 or 4 reports, in every order. `compare`'s page lists, quoted lines, "Printed
+  alone" section, summary and exit code all matched what `print` and `print --old` give. Ten of the
+  batches passed a plain `compare` but failed in some other order, as above.
+- Signals, a pause, and the batch overwritten, in the middle of each command. A slow reader on a
+  non-blocking pipe, closed standard streams, an empty environment, and few file descriptors. Output
+  that was cut short never ended with 0 or 1.
+- The program run through a link on the PATH, `mend b --edited >> b`, `--edited` with a byte-order
+  mark, report names that look like options, and invisible characters in labels.
+- Size: over 4 GB of text from each writer ends with the right total. Each command takes under 6 s on a
+  50 MB label, the longest page length, a million empty groups, or a million `new-page` lines in a row.
