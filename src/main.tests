@@ -535,3 +535,37 @@ test "compare lists a new-page as a difference between the writers" with scenari
     expect run_command("compare b.batch --order pay") == CommandResult { stdout: expected }
   })
 }
+
+const bad_amount = "expected an amount with at most two decimal places, such as -12.50"
+
+test "an amount with a third decimal place or an exponent is refused at its line" with scenarios {
+  with_tool(() => {
+    write_file("b.batch", "report rent\nrow 950.00 Flat 1\nrow 1.000 Flat 2\ntotal\nend\n")
+    expect run_command("print b.batch") == refused("b.batch:3: {bad_amount}")
+    write_file("b.batch", "report rent\nrow 1e3 Flat 1\nend\n")
+    expect run_command("mend b.batch --edited") == refused("b.batch:2: {bad_amount}")
+  })
+}
+
+test "an amount may have a sign, a bare point or leading zeros, and ends at the first space"
+    with scenarios {
+  with_tool(() => {
+    write_file(
+      "b.batch",
+      "report a\nlabel-width 16\namount-width 9\n"
+        + "row +10 p\nrow 10. q\nrow -.5 r\nrow 007.25 s\nrow 1 250.00 Rent\ntotal\nend\n",
+    )
+    expected = """
+      a                   Page 1
+      --------------------------
+      p                    10.00
+      q                    10.00
+      r                    -0.50
+      s                     7.25
+      250.00 Rent           1.00
+      Total                27.75
+      \x0c
+      """
+    expect run_command("print b.batch") == CommandResult { stdout: expected }
+  })
+}
