@@ -1,3 +1,5 @@
+import ./new_writer
+
 const sample = """
   # A comment
   report rent Rent roll
@@ -131,9 +133,67 @@ test "a report that's written out reads back as the same calls, each on its own 
     == List.filled_by(calls.size, at => Step { line_number: at + 1, call: calls[at] })
 }
 
-test "an amount may be spelled in any way that gives whole cents" {
-  amount = each("10", "+10", "10.", "10.000", "1e1")
+test "an amount may have a plus sign, a bare point or spare zeros" {
+  amount = each("10", "+10", "10.", "10.0", "010.00")
   expect parse("report a\nrow {amount}")[0].steps[1].call == :row("", 10)
+}
+
+// Reads a word as README.md says that an amount is spelled, a character at a time.
+fn cents_spelled_by(word: Str) -> i128? {
+  var number: i128 = 0, has_digit = false, places: Int? = none
+  for at, byte in word.bytes {
+    match byte {
+      '+' | '-' if at == 0 => {}
+      '.' if places is none => places = 0
+      '0'..='9' if places != 2 => {
+        number = number * 10 + i128(byte - '0')
+        has_digit = true
+        places = places.map(count => count + 1)
+      }
+      else => return none
+    }
+  }
+
+  if not has_digit { return none }
+  for _ in (places else 0)..2 { number *= 10 }
+  if word.starts_with("-") { -number } else { number }
+}
+
+fn is_read_as_spelled(word: Str) -> Bool {
+  text = "report a\nrow {word} 5 x"
+  cents = cents_spelled_by(word) else return refusal(text) == (2, :bad_amount)
+  parse(text)[0].steps[1].call == :row("5 x", Money.units(Int(cents)))
+}
+
+test "every short word is read at just the value that it spells, or refused if it's no amount" {
+  var words: List<Text> = [""]
+  for _ in 0..5 {
+    words = words.flat_map(word => "07.+-e,_".char_list().map(char => "{word}{char}"))
+    expect words.filter(word => not is_read_as_spelled(word)) == []
+  }
+}
+
+type Digit = Int where 0 <= it <= 9
+
+data Numeral { zeros: u8, whole: u64, decimals: List<Digit> } where decimals.size <= 4
+
+test "a long amount is printed by both writers at just its value, or is refused" (
+  numeral: Numeral,
+) {
+  word = "{each("", "+", "-")}{"0".repeat(numeral.zeros)}{numeral.whole}."
+    + numeral.decimals.map(digit => "{digit}").join("")
+  text = "report a\nrow {word} x"
+  if cents_spelled_by(word) is some(cents) and max(cents, -cents) <= Int.max_value() {
+    size = Int(cents).abs()
+    shown =
+      "{if cents < 0 { "-" } else { "" }}{(size / 100).with_commas()}.{(size % 100).zero_pad(2)}"
+    reports = parse(text)
+    for printed in [old_writer.print(reports), new_writer.print(reports[0])] {
+      expect printed.lines()[2].words().list() == ["x", shown]
+    }
+  } else {
+    expect refusal(text) is some((2, _))
+  }
 }
 
 test "a batch whose lines end with a bare CR isn't taken for one long comment" {
