@@ -30,6 +30,8 @@
 14. In the replacement, `new-page` never makes a page that has only its title and carried totals.
 15. Adding or removing a `new-page` changes no row, subtotal or total.
 16. `new-page` makes no difference to the answers for a batch that doesn't use it.
+17. An amount that isn't spelled as README.md says is refused, and one that's accepted is printed at
+    just that value.
 
 ## Other rules
 - The batch format, the page layout and the old writer's source are settled. Nothing in legacy/ is mended.
@@ -44,9 +46,8 @@
 - A `new-page` above a setting is refused at the setting's line, as a row there is.
 - A report with no body and no total prints nothing. Its title, if left out, is its name.
 - Text that's too wide for its column pushes the line out, and is never cut.
-- A page is at least 6 lines, a width is 1 to 1000, and an amount has at most two decimal places. A
-  batch's amounts, without their signs, must add up to no more than the old writer's 64 bits of cents.
-- An amount may also be spelled as `+10`, `10.`, `10.000` or `1e1`, if it comes to whole cents.
+- A page is at least 6 lines, and a width is 1 to 1000. A batch's amounts, without their signs, must
+  add up to no more than the old writer's 64 bits of cents.
 - A line ends with LF or CR LF. Any other line ending within a line is refused, even in a comment.
 - Report names are unique and have no comma. An order names each report at most once.
 - A batch or an order with a mistake in it is refused before anything is printed.

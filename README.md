@@ -63,6 +63,11 @@ report's lines come in the order below, and all but the first are optional.
 | `end` or `eject` | Feeds out the page. In the old writer, only `end` restarts the page numbers. |
 | `reset GLOBAL` | In the old writer, puts one global back to its starting value: `rw_page_length`, `rw_label_width`, `rw_amount_width`, `rw_negatives`, `rw_heading`, `rw_group_sum` or `rw_running_sum`. Any number may come last. The replacement ignores them. |
 
+An amount is an optional `+` or `-`, and then one or more digits, with at most one point and at most two
+digits after that. So `+10`, `10.`, `.5` and `007.25` are good, and `1.000`, `1,000` and `1e3` are
+refused. It ends at the first space, since a label may begin with a number: `row 1 250.00 Rent` is 1.00
+with the label "250.00 Rent".
+
 In the replacement, a `new-page` makes an ordinary break, with carried totals and "(continued)". It does
 nothing if its report prints nothing above it or nothing under it, and several in a row make one break.
 If it comes between a heading and its first row or subtotal, the heading goes to the new page too. The
@@ -96,6 +101,7 @@ These are only tested, mostly on generated reports and with the real C code:
   it gets a new process for each report. test/run.sh tries each of them on the built program.
 - Reading a batch's lines as the right calls, and refusing amounts that would overflow. Sums are also
   checked for overflow as they run.
+- An amount is printed at just the value that it spells, and any other spelling is refused.
 - Turning pages into text. It matches the old writer's if every group has a subtotal and the old writer
   leaves no heading alone, apart from "Carried forward" at a `new-page` and a missing last form feed.
 - The printed rows, subtotals and totals are the same with and without a report's `new-page` lines.

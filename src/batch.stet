@@ -60,6 +60,20 @@ fn parse_width(text: Str) -> Width {
   Width.of(number) else fail Problem.bad_width
 }
 
+fn has_only_digits(text: Str) -> Bool { text.bytes.all(byte => byte.is_digit()) }
+
+// Money.read by itself would also take 1e3, and 1.000, which may be meant as a thousand.
+fn parse_amount(text: Str) -> Money {
+  unsigned = text.strip_prefix("-") else text.trim_prefix("+")
+  (whole, after_point) = unsigned.cut('.')
+  decimals = after_point else ""
+  if not has_only_digits(whole) or not has_only_digits(decimals) or decimals.size > 2 {
+    fail Problem.bad_amount
+  }
+
+  Money.read(text) else fail Problem.bad_amount
+}
+
 fn parse_global(text: Str) -> Resettable {
   name = text.strip_prefix("rw_") else fail Problem.bad_global
   global = Global.from_name(name) else fail Problem.bad_global
@@ -79,7 +93,7 @@ fn parse_call(word: Str, rest: Str) -> Call {
     "group" => :group(parse_label(rest))
     "row" => {
       (amount, label) = first_word(rest)
-      :row(parse_label(label), Money.read(amount) else fail Problem.bad_amount)
+      :row(parse_label(label), parse_amount(amount))
     }
     "subtotal" | "new-page" | "total" | "eject" | "end" if not rest.is_empty() => {
       fail Problem.extra_words
