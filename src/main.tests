@@ -569,3 +569,73 @@ test "an amount may have a sign, a bare point or leading zeros, and ends at the 
     expect run_command("print b.batch") == CommandResult { stdout: expected }
   })
 }
+
+test "compare names the fewest globals for each page when all nine are left behind" with scenarios {
+  with_tool(() => {
+    write_file(
+      "b.batch",
+      "report a\npage-length 8\nlabel-width 12\namount-width 9\nnegatives brackets\n"
+        + "row 5 Opening\ngroup G\nrow -3 x\n"
+        + "report b\nrow 1 Opening\ngroup H\nrow -2 y\nrow 4 z\nsubtotal\ntotal\nend\n",
+    )
+    expected = """
+      In the order a,b
+        old writer: b, page 1
+          page 1, line 1, alone |b                                        Page 1
+          page 1, line 1, here  |  Opening         1.00
+          rw_page_length = 8
+            left by a: rw_set_page_length at line 2
+          rw_label_width = 12
+            left by a: rw_set_label_width at line 3
+          rw_amount_width = 9
+            left by a: rw_set_amount_width at line 4
+          rw_heading = "G"
+            left by a: rw_group at line 7
+          rw_line = 5
+            left by a: rw_row at lines 6, 8; rw_group at line 7
+          rw_running_sum = 2.00
+            left by a: rw_row at lines 6, 8
+        old writer: b, page 2
+          page 2, line 1, alone |(no such page)
+          page 2, line 1, here  |b               Page 2
+          rw_page_length = 8
+            left by a: rw_set_page_length at line 2
+          rw_label_width = 12
+            left by a: rw_set_label_width at line 3
+          rw_amount_width = 9
+            left by a: rw_set_amount_width at line 4
+          rw_negatives = brackets
+            left by a: rw_set_negatives at line 5
+          rw_heading = "G"
+            left by a: rw_group at line 7
+          rw_line = 5
+            left by a: rw_row at lines 6, 8; rw_group at line 7
+          rw_page = 1
+            left by a: rw_row at line 6
+          rw_group_sum = -3.00
+            left by a: rw_row at line 8
+          rw_running_sum = 2.00
+            left by a: rw_row at lines 6, 8
+        old writer: b, page 3
+          page 3, line 1, alone |(no such page)
+          page 3, line 1, here  |b               Page 3
+          rw_page_length = 8
+            left by a: rw_set_page_length at line 2
+          rw_label_width = 12
+            left by a: rw_set_label_width at line 3
+          rw_amount_width = 9
+            left by a: rw_set_amount_width at line 4
+          rw_line = 5
+            left by a: rw_row at lines 6, 8; rw_group at line 7
+          rw_page = 1
+            left by a: rw_row at line 6
+          rw_running_sum = 2.00
+            left by a: rw_row at lines 6, 8
+
+      b is spoiled by a, through rw_page_length, rw_label_width, rw_amount_width, rw_negatives, rw_heading, rw_line, rw_page, rw_group_sum, rw_running_sum
+      Pages changed in 1 order: 3 in the old writer, 0 in the replacement\n
+      """
+    expect run_command("compare b.batch --order a,b")
+      == CommandResult { exit_code: 1, stdout: expected }
+  })
+}

@@ -1,0 +1,29 @@
+#!/bin/sh
+# Runs the built program, $PROGRAM, on batches that call for many replays. It runs in an empty folder.
+set -eu
+
+# Runs a command, and checks that it ends in time with exit code 1, and the cksum of what it prints.
+# It gets four times its target, since the scripts run side by side, on a machine that may be slow.
+expect_findings() {
+  target_seconds=$1
+  expected_sum=$2
+  shift 2
+  code=0
+  timeout $((4 * target_seconds)) "$PROGRAM" "$@" > out || code=$?
+  if [ "$code" = 124 ]; then
+    echo "$*: took over four times its $target_seconds seconds"
+    exit 1
+  elif [ "$code" != 1 ] || [ "$(cksum < out)" != "$expected_sum" ]; then
+    echo "$*: expected exit code 1 and cksum $expected_sum, but got $code and $(cksum < out)"
+    exit 1
+  fi
+}
+
+# Every other report sets its own layout, and none closes its group or its page.
+awk 'BEGIN { for (i = 0; i < 50; i++) {
+  print "report r" i
+  if (i % 2 == 0) print "page-length 40\nlabel-width 24\namount-width 12\nnegatives brackets"
+  print "row 5 Opening\ngroup G" i
+  for (j = 1; j < 100; j++) print "row " (j % 5 ? 10 + i : -3) " Item " j
+} }' > slow.batch
+expect_findings 30 '413423728 2889619' compare slow.batch
