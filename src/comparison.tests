@@ -1,4 +1,5 @@
 import ./columns { Columns }
+import ./old_writer { OldWriter }
 import ./samples { Sample }
 
 test "the usual orders are every pair, and the whole batch both ways" {
@@ -114,4 +115,23 @@ test "a group that's left open is blamed for the subtotal that it lets a tidy re
       + "      left by open: rw_group at line 2\n"
       + "      left by tidy: rw_row at line 5\n\n"
   )
+}
+
+fn process_count() -> Int {
+  OldWriter.run.calls.size
+    + OldWriter.replay.calls.size
+    + OldWriter.replay_each.calls.size
+    + Columns.format.calls.size
+}
+
+// Each C call starts a process, which takes far longer than printing a short report.
+test "a pair of short reports takes at most a dozen processes, whatever is left behind" (
+  first: Sample,
+  second: Sample,
+) {
+  reports = samples.reports([first, second])
+  var comparison = Comparison(reports)
+  before = process_count()
+  _ = comparison.try_order([0, 1])
+  expect process_count() - before <= 12
 }
