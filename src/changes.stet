@@ -59,15 +59,17 @@ spec fn has_page(text: Str, difference: Difference) -> Bool {
 
 // A replay with just these globals gave the changed page.
 spec fn is_enough(globals: [Global], difference: Difference) -> Bool {
-  any OldWriter.replay(_, _, restored) returned answer {
-    restored == globals and answer is :ok(text) and has_page(text, difference)
+  any OldWriter.replay(_, _, sets) returned answer {
+    answer is :ok(texts)
+      and any at, text in texts { sets.get(at) == globals and has_page(text, difference) }
   }
 }
 
 // A replay with just these globals gave some other page, or none.
 spec fn is_ruled_out(globals: [Global], difference: Difference) -> Bool {
-  any OldWriter.replay(_, _, restored) returned answer {
-    restored == globals and answer is :ok(text) and not has_page(text, difference)
+  any OldWriter.replay(_, _, sets) returned answer {
+    answer is :ok(texts)
+      and any at, text in texts { sets.get(at) == globals and not has_page(text, difference) }
   }
 }
 
@@ -103,6 +105,9 @@ pub fn find(report: Report, alone: Trace, in_batch: Trace) -> List<ChangedPage> 
   sets = candidates(alone, in_batch)
   var unexplained = differences(alone.text, in_batch.text), changed = List<ChangedPage>()
   spec wanted = unexplained
+
+  // The latest C call's texts, which are for the sets from `first` on.
+  var first = 0, texts = List<Text>()
   for tried, globals in sets {
     invariant is_permutation(changed.map(page => page.difference) + unexplained, wanted)
     invariant every page in changed { has_fewest(page, sets) }
@@ -112,8 +117,12 @@ pub fn find(report: Report, alone: Trace, in_batch: Trace) -> List<ChangedPage> 
 
     if unexplained.is_empty() { break }
 
-    text = old_writer.replay(report, in_batch.found, globals)
-    replayed = split_pages(text)
+    if tried == first + texts.size {
+      first = tried
+      texts = old_writer.replay(report, in_batch.found, sets[first..])
+    }
+
+    replayed = split_pages(texts[tried - first])
     spec waiting = unexplained
     for done, difference in replace(edit unexplained, []) {
       invariant is_permutation(

@@ -65,7 +65,7 @@ fn expect_fewest(report: Report, in_batch: Trace, changed: [ChangedPage]) {
     pages = changed.filter(page => page.globals == globals or page.globals.size > globals.size)
     if pages.is_empty() { continue }
 
-    text = old_writer.replay(report, in_batch.found, globals)
+    text = old_writer.replay(report, in_batch.found, [globals])[0]
     for page in pages {
       number = page.difference.number
       expect (page_of(text, number) == page_of(in_batch.text, number)) == (page.globals == globals)
@@ -98,10 +98,10 @@ test "the fewest are named even if no single global could be left out of a large
   reports = batch.parse("report a\nlabel-width 31\namount-width 15\nrow 1\nend\nreport b\ntotal")
   in_batch = old_writer.run(reports)[1]
   larger: List<Global> = [:label_width, :amount_width, :running_sum]
-  expect old_writer.replay(reports[1], in_batch.found, larger) == in_batch.text
+  expect old_writer.replay(reports[1], in_batch.found, [larger]) == [in_batch.text]
   for dropped in larger {
     others = larger.filter(global => global != dropped)
-    expect old_writer.replay(reports[1], in_batch.found, others) != in_batch.text
+    expect old_writer.replay(reports[1], in_batch.found, [others])[0] != in_batch.text
   }
 
   expect changes_in_last(reports).map(page => page.globals) == [[:running_sum]]
@@ -117,6 +117,15 @@ test "the fewest are named for each page when all nine globals are left behind" 
   changed = changes_in_last(reports)
   expect changed.map(page => page.difference.number) == [1, 2, 3]
   expect_fewest(reports[1], second, changed)
+}
+
+test "the fewest are named when the replays take several C calls" {
+  earlier = "page-length 9\nlabel-width 900\namount-width 15\nnegatives brackets\ngroup G\nrow 1"
+  later = "row -1\ngroup H\nsubtotal\n" + "row 1\n".repeat(30) + "total"
+  reports = batch.parse("report a\n{earlier}\nreport b\n{later}")
+  changed = changes_in_last(reports)
+  expect OldWriter.replay.calls.size > 2
+  expect_fewest(reports[1], old_writer.run(reports)[1], changed)
 }
 
 test "every set of any leftovers is a candidate, once, and smaller sets come first" {

@@ -18,8 +18,8 @@ pub Contained is OldWriter {
     tasks.isolated(() => OldWriter.run(reports)) catch _ { :malformed }
   }
 
-  fn replay(self, calls: [Call], found: Globals, restored: [Global]) -> OldWriter.replay {
-    tasks.isolated(() => OldWriter.replay(calls, found, restored)) catch _ { :malformed }
+  fn replay(self, calls: [Call], found: Globals, sets: [List<Global>]) -> OldWriter.replay {
+    tasks.isolated(() => OldWriter.replay(calls, found, sets)) catch _ { :malformed }
   }
 
   fn replay_each(

@@ -102,9 +102,23 @@ static Text replay(CallList calls, Globals found, GlobalList restored, const Glo
   return end_capture(&capture);
 }
 
-static Text old_writer_replay(CallList calls, Globals found, GlobalList restored) {
+// Counts bytes printed and calls made. This much takes a few times as long as starting a process,
+// so little memory is held, and little is wasted if the caller needs only the first text.
+#define WORK_PER_PROCESS (1 << 20)
+
+static TextList old_writer_replay(CallList calls, Globals found, GlobalListList sets) {
   Globals start = read_globals();
-  return replay(calls, found, restored, &start);
+  TextList texts = {0};
+  size_t work = 0;
+  for (size_t at = 0; at < sets.size && work < WORK_PER_PROCESS; at++) {
+    for (Global global = Global_page_length; global <= Global_running_sum; global++) {
+      restore(global, start);
+    }
+    Text text = replay(calls, found, sets.data[at], &start);
+    stet_push(&texts, text);
+    work += text.size + calls.size;
+  }
+  return texts;
 }
 
 static TextList old_writer_replay_each(CallListList reports, Globals found, GlobalList restored) {

@@ -54,10 +54,13 @@ pub data Trace { text: Text, found: Globals, after_each_call: List<Counters>, le
 pub port OldWriter {
   run(reports: [List<Call>]) within forever -> List<Trace>
 
-  // Sets just the `restored` globals to their values in `found`, and then makes the calls.
-  replay(calls: [Call], found: Globals, restored: [Global]) within forever -> Text
+  // Makes the calls once for each set, in one process. Each time, that set's globals begin with
+  // their values in `found`, and the others with their starting values. It leaves out the
+  // remaining sets once it has printed about a megabyte.
+  replay(calls: [Call], found: Globals, sets: [List<Global>]) within forever -> List<Text>
+    guarded claim if result is :ok(texts) { min(1, sets.size) <= texts.size <= sets.size }
 
-  // Replays each of the reports from those same values, in one process.
+  // Replays each of the reports in one process, with the `restored` globals set from `found`.
   replay_each(reports: [List<Call>], found: Globals, restored: [Global]) within forever
     -> List<Text>
 }
@@ -72,10 +75,11 @@ pub fn run(reports: [Report]) -> List<Trace> {
 
 pub fn print(reports: [Report]) -> Text { run(reports).map(each => each.text).join("") }
 
-// Prints a report as if earlier ones had left only the `restored` globals behind.
-pub fn replay(report: Report, found: Globals, restored: [Global]) -> Text {
-  :ok(text) = OldWriter.replay(calls_of(report), found, restored) else fail NoAnswer {}
-  text
+// Prints a report as if earlier ones had left only one set of globals behind. It does so for the
+// first set, and for as many of the next as fit in the same C call.
+pub fn replay(report: Report, found: Globals, sets: [List<Global>]) -> List<Text> {
+  :ok(texts) = OldWriter.replay(calls_of(report), found, sets) else fail NoAnswer {}
+  texts
 }
 
 // Prints each report as if it came right after one that left these globals.

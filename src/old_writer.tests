@@ -63,8 +63,27 @@ test "the listed globals are all that one report passes to the next" (
 ) {
   reports = samples.reports([first, second])
   later = run(reports)[1]
-  expect replay(reports[1], later.found, Global.all) == later.text
-  expect replay(reports[1], later.found, []) == print(reports[1..])
+  expect replay(reports[1], later.found, [Global.all]) == [later.text]
+  expect replay(reports[1], later.found, [[]]) == [print(reports[1..])]
+}
+
+test "a replay prints the same after other replays as in a process of its own" (
+  first: Sample,
+  second: Sample,
+  sets: [List<Global>; 3],
+) {
+  reports = samples.reports([first, second])
+  found = run(reports)[1].found
+  expect replay(reports[1], found, sets) == sets.map(set => replay(reports[1], found, [set])[0])
+}
+
+test "one call stops replaying after about a megabyte, but always replays its first set" {
+  sets = List.filled(9, List<Global>())
+  for (rows, count) in [(1, 9), (6_000, 4), (30_000, 1)] {
+    reports = batch.parse("report a\n" + "row 1\n".repeat(rows))
+    alone = run(reports)[0]
+    expect replay(reports[0], alone.found, sets) == List.filled(count, alone.text)
+  }
 }
 
 test "a reset puts just its own global back, whichever report moved it, and prints nothing" {
