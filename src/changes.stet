@@ -43,13 +43,26 @@ fn subsets_by_size(globals: [Global]) -> List<List<Global>> {
   subsets.sorted_by(subset => subset.size)
 }
 
-// Every set of one or more leftover globals, smallest first.
-fn candidates(alone: Trace, in_batch: Trace) -> List<List<Global>> {
+// A report's own settings come before all that it prints, and only a subtotal prints the group's
+// sum. Each leftover that's ruled out here halves the replays.
+fn can_affect(global: Global, report: Report) -> Bool {
+  match global {
+    :page_length => not report.steps.any(step => step.call is :set_page_length(_))
+    :label_width => not report.steps.any(step => step.call is :set_label_width(_))
+    :amount_width => not report.steps.any(step => step.call is :set_amount_width(_))
+    :negatives => not report.steps.any(step => step.call is :set_negatives(_))
+    :group_sum => report.steps.any(step => step.call is :subtotal)
+    :heading | :line | :page | :running_sum => true
+  }
+}
+
+// Every set of one or more leftover globals that can affect the report, smallest first.
+fn candidates(report: Report, alone: Trace, in_batch: Trace) -> List<List<Global>> {
   claim every later in 0..result.size {
     every earlier in 0..later { result[earlier].size <= result[later].size }
   }
 
-  leftovers = in_batch.found.differences(alone.found)
+  leftovers = in_batch.found.differences(alone.found).filter(global => can_affect(global, report))
   subsets_by_size(leftovers)[1..]
 }
 
@@ -92,9 +105,9 @@ pub fn find(report: Report, alone: Trace, in_batch: Trace) -> List<ChangedPage> 
   }
 
   // A page's globals gave that page in a replay, and every smaller candidate was tried and didn't.
-  // That the candidates are all the sets of leftovers is only tested.
+  // That no other set could give the page is only tested.
   claim if succeeds {
-    every page in result { has_fewest(page, candidates(alone, in_batch)) }
+    every page in result { has_fewest(page, candidates(report, alone, in_batch)) }
   }
 
   // Each replay is of this report, with the values that it found in the batch.
@@ -102,7 +115,7 @@ pub fn find(report: Report, alone: Trace, in_batch: Trace) -> List<ChangedPage> 
     calls == report.steps.map(step => step.call) and found == in_batch.found
   }
 
-  sets = candidates(alone, in_batch)
+  sets = candidates(report, alone, in_batch)
   var unexplained = differences(alone.text, in_batch.text), changed = List<ChangedPage>()
   spec wanted = unexplained
 

@@ -137,3 +137,18 @@ test "every set of any leftovers is a candidate, once, and smaller sets come fir
     expect candidates.map(set => set.size).is_sorted()
   }
 }
+
+test "a leftover that's left out of the search makes no difference, whatever it comes with" (
+  first: Sample,
+  second: Sample,
+  globals: List<Global>,
+) {
+  reports = samples.reports([first, second])
+  found = old_writer.run(reports)[1].found
+  sets: [[Global]] = [globals, Global.all]
+  for set in sets {
+    searched = set.filter(global => can_affect(global, reports[1]))
+    texts = old_writer.replay(reports[1], found, [set, searched])
+    expect texts[0] == texts[1]
+  }
+}
