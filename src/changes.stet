@@ -70,6 +70,14 @@ spec fn has_page(text: Str, difference: Difference) -> Bool {
   split_pages(text).get(difference.number - 1) == difference.actual
 }
 
+// A replay with just these globals printed this text.
+spec fn was_printed(globals: [Global], text: Str) -> Bool {
+  any OldWriter.replay(_, _, sets) returned answer {
+    answer is :ok(texts)
+      and any at in 0..texts.size { sets.get(at) == globals and texts[at] == text }
+  }
+}
+
 // A replay with just these globals gave the changed page.
 spec fn is_enough(globals: [Global], difference: Difference) -> Bool {
   any OldWriter.replay(_, _, sets) returned answer {
@@ -128,6 +136,9 @@ pub fn find(report: Report, alone: Trace, in_batch: Trace) -> List<ChangedPage> 
       every at in 0..tried { is_ruled_out(sets[at], each) }
     }
 
+    invariant 0 <= first <= tried <= first + texts.size <= sets.size
+    invariant every at in 0..texts.size { was_printed(sets[first + at], texts[at]) }
+
     if unexplained.is_empty() { break }
 
     if tried == first + texts.size {
@@ -135,7 +146,9 @@ pub fn find(report: Report, alone: Trace, in_batch: Trace) -> List<ChangedPage> 
       texts = old_writer.replay(report, in_batch.found, sets[first..])
     }
 
-    replayed = split_pages(texts[tried - first])
+    text = texts[tried - first]
+    prove was_printed(globals, text)
+    replayed = split_pages(text)
     spec waiting = unexplained
     for done, difference in replace(edit unexplained, []) {
       invariant is_permutation(
@@ -148,8 +161,10 @@ pub fn find(report: Report, alone: Trace, in_batch: Trace) -> List<ChangedPage> 
       }
 
       if replayed.get(difference.number - 1) == difference.actual {
+        prove is_enough(globals, difference)
         changed.push(ChangedPage { difference, globals })
       } else {
+        prove is_ruled_out(globals, difference)
         unexplained.push(difference)
       }
     }
