@@ -639,3 +639,36 @@ test "compare names the fewest globals for each page when all nine are left behi
       == CommandResult { exit_code: 1, stdout: expected }
   })
 }
+
+test "mend tells apart reports whose leftovers are alike, and none spoils itself" with scenarios {
+  with_tool(() => {
+    write_file(
+      "b.batch",
+      "report s1\nlabel-width 24\nrow 1 Pay\ntotal\nend\n"
+        + "report s2\nlabel-width 32\nrow 1 Pay\ntotal\nend\nreset rw_label_width\n"
+        + "report p1\npage-length 7\nrow 1 Pay\ntotal\nend\n"
+        + "report p2\npage-length 8\nrow 1 Pay\ntotal\nend\n"
+        + "report w1\namount-width 9\nrow 1 Pay\ntotal\nend\n"
+        + "report w2\namount-width 9\nrow 1 Pay\ntotal\nend\n"
+        + "report n1\nrow 2 Pay\nend\n"
+        + "report n2\nrow 2 Pay\ntotal\nend\n"
+        + "report ledger\nrow 1 a\nrow 1 b\nrow 1 c\nrow 1 d\ntotal\nend\n",
+    )
+    expected = """
+      n1 spoils s1, s2, p1, p2, w1, w2, n2, ledger
+        after line 34: add reset rw_running_sum
+      s1 spoils p1, p2, w1, w2, n1, n2, ledger
+        after line 5: add reset rw_label_width
+      w1 spoils s1, s2, p1, p2, n1, n2, ledger
+        after line 26: add reset rw_amount_width
+      w2 spoils s1, s2, p1, p2, n1, n2, ledger
+        after line 31: add reset rw_amount_width
+      p1 spoils ledger
+        after line 16: add reset rw_page_length
+      p2 spoils no other report
+        after line 21: add reset rw_page_length
+      Reports to mend: 6 of 9\n
+      """
+    expect run_command("mend b.batch") == CommandResult { exit_code: 1, stdout: expected }
+  })
+}

@@ -27,3 +27,12 @@ awk 'BEGIN { for (i = 0; i < 50; i++) {
   for (j = 1; j < 100; j++) print "row " (j % 5 ? 10 + i : -3) " Item " j
 } }' > slow.batch
 expect_findings 30 '413423728 2889619' compare slow.batch
+
+# Each payslip leaves the same label width behind, and the ledger is tidy.
+awk 'BEGIN {
+  for (i = 0; i < 1000; i++) print "report slip" i "\nlabel-width 24\nrow 2400 Pay\ntotal\nend"
+  print "report ledger"
+  for (i = 0; i < 500000; i++) print "row 1.25 Item " i
+  print "total\nend"
+}' > mixed.batch
+expect_findings 15 '785991158 65701' mend mixed.batch
