@@ -1,5 +1,5 @@
 import ./comparison { Comparison }
-import ./old_writer { OldWriter }
+import ./old_writer { Global, OldWriter }
 import ./samples { Sample }
 import ./new_writer
 
@@ -39,13 +39,7 @@ test "a report that has the largest amount isn't run after itself" {
   expect OldWriter.replay_each.calls.map(call => call.args.reports.size) == [1]
 }
 
-test "a report spoils just those that compare finds changed, and the worst comes first" (
-  first: Sample,
-  second: Sample,
-  third: Sample,
-) {
-  set_time_limit(120s)
-  reports = samples.reports([first, second, third])
+fn expect_list_agrees_with_compare(reports: [Report]) {
   untried = Comparison(reports)
   var expected = List<(Int, Text)>()
   for earlier, report in reports {
@@ -66,7 +60,44 @@ test "a report spoils just those that compare finds changed, and the worst comes
 
   list = Mending(reports).list()
   expect list.lines().filter(line => not line.starts_with(" ")).map(line => copy line)
-    == expected.sorted().map(each => each.1) + ["Reports to mend: {expected.size} of 3"]
+    == expected.sorted().map(each => each.1)
+      + ["Reports to mend: {expected.size} of {reports.size}"]
+}
+
+test "a report spoils just those that compare finds changed, and the worst comes first" (
+  first: Sample,
+  second: Sample,
+  third: Sample,
+) {
+  set_time_limit(120s)
+  expect_list_agrees_with_compare(samples.reports([first, second, third]))
+}
+
+test "reports that leave the same globals each spoil just those that compare finds changed" (
+  repeated: Sample,
+  other: Sample,
+) {
+  set_time_limit(120s)
+  expect_list_agrees_with_compare(samples.reports([repeated, other, repeated]))
+}
+
+test "each report is replayed at most once for each different set of values that's left behind" (
+  kinds: [Sample; 2],
+  is_second_kind: [Bool; 4],
+) {
+  reports = samples.reports(is_second_kind.map(is_second => kinds[if is_second { 1 } else { 0 }]))
+  _ = Mending(reports).list()
+
+  // A report's first call has its name.
+  var replayed = List<(List<Text>, Text)>()
+  for call in OldWriter.replay_each.calls {
+    values = Global.all.map(global => call.args.found.value(global))
+    for calls in call.args.reports { replayed.push((values, "{calls[0]}")) }
+  }
+
+  expect Set.of(replayed).size == replayed.size
+  expect OldWriter.run.calls.sum(call => call.args.reports.size) == reports.size
+  expect OldWriter.replay never called
 }
 
 // How one line of a generated batch is written.
