@@ -2,7 +2,7 @@
 import ./batch { Report }
 import ./changes
 import ./edits { Edit }
-import ./old_writer { Trace }
+import ./old_writer { Globals, Trace }
 
 // `position` is the report's place in the batch.
 data Mend { position: Size, edits: List<Edit> }
@@ -24,23 +24,32 @@ pub fn Mending.is_needed(self) -> Bool { not @mends.is_empty() }
 
 pub fn Mending.all_edits(self) -> List<Edit> { @mends.flat_map(mend => mend.edits) }
 
-// Names the reports that have a changed page when they come right after this one, in batch order.
-fn Mending.spoiled_by(self, position: Size) -> List<Text> {
-  // A report is never run after itself, since its amounts might overflow if they counted twice.
-  others = List.filled_by(@reports.size, at => at).filter(at => at != position)
-  texts = old_writer.print_each_after(@alone[position].left, others.map(at => @reports[at]))
-  var names = List<Text>()
+// Returns the positions of the reports that have a changed page when they come right after one of
+// the `alike`, each of which leaves these globals.
+fn Mending.spoiled_by(self, left: Globals, alike: [Mend]) -> List<Size> {
+  // A report is run only after some other, since its amounts might overflow if they counted twice.
+  others =
+    List.filled_by(@reports.size, at => at).filter(at => alike.any(mend => mend.position != at))
+  texts = old_writer.print_each_after(left, others.map(at => @reports[at]))
+  var spoiled = List<Size>()
   for at, other in others {
     if changes.differences(@alone[other].text, texts[at]).is_empty() { continue }
-    names.push(@reports[other].name)
+    spoiled.push(other)
   }
 
-  names
+  spoiled
 }
 
 // Lists each report that needs mending, with its edits. The one that spoils the most comes first.
 pub fn Mending.list(self) -> Text {
-  var ranked = @mends.map(mend => (mend, @spoiled_by(mend.position)))
+  var ranked = List<(Mend, List<Text>)>()
+  for left, alike in @mends.group_by(mend => @alone[mend.position].left) {
+    spoiled = @spoiled_by(left, alike)
+    for mend in alike {
+      ranked.push((mend, spoiled.filter(at => at != mend.position).map(at => @reports[at].name)))
+    }
+  }
+
   ranked.sort_by(((mend, spoiled)) => (-spoiled.size, mend.position))
 
   var text = ""
