@@ -672,3 +672,13 @@ test "mend tells apart reports whose leftovers are alike, and none spoils itself
     expect run_command("mend b.batch") == CommandResult { exit_code: 1, stdout: expected }
   })
 }
+
+test "print refuses a second --order, even one that's the same" with scenarios {
+  options = "{each("", "--old ")}--order rent --order {each("payroll", "rent")}"
+  with_tool(() => {
+    write_file("b.batch", "report rent\nrow 1 x\ntotal\nend\nreport payroll\nrow 2 y\ntotal\nend\n")
+    printed = run_command("print b.batch {options}")
+    expect printed.exit_code == 2 and printed.stdout == ""
+    expect printed.stderr.contains("--order") and printed.stderr.contains("with commas")
+  })
+}
