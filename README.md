@@ -15,7 +15,8 @@ also finds which earlier calls spoiled a page in the old writer, and mends the r
     tmp/main mend examples/month-end.batch
     tmp/main mend examples/month-end.batch --edited > mended.batch
 
-`print` uses the replacement, or the old writer with `--old`. A form feed ends each page.
+`print` uses the replacement, or the old writer with `--old`. A form feed ends each page. It takes at most
+one `--order`, with commas between the names.
 
 `compare` runs every ordered pair of reports, and the whole batch forward and backward, through both
 writers. To choose the orders yourself, give `--order` once for each. With the order above, it prints:

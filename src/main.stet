@@ -126,7 +126,12 @@ fn run(command: Command) -> u8 {
 }
 
 fn main() -> u8 {
-  options = cli.read<Options>("reports") catch e { return cli.report(e) }
+  options = cli.read<Options>("reports", reject_repeats: true) catch e {
+    // Only print's --order can be refused as a repeat, since flags and lists may be repeated.
+    advice = cli.invalid("reports", "give --order once, and join the names with commas")
+    return cli.report(if e.reason is :repeated { advice } else { e })
+  }
+
   run(options.command) catch e {
     match e {
       Failure(f) => io.report(f.exit_code, "reports: {system.unquoted_line(f.message)}")

@@ -682,3 +682,13 @@ test "print refuses a second --order, even one that's the same" with scenarios {
     expect printed.stderr.contains("--order") and printed.stderr.contains("with commas")
   })
 }
+
+test "a flag may be repeated, and so may an order that's given to compare" with scenarios {
+  with_tool(() => {
+    expect run_command("print small --old --old") == run_command("print small --old")
+    expect run_command("mend small --edited --edited") == run_command("mend small --edited")
+    expect run_command("compare small --order bill --order bill") == CommandResult {
+      stdout: "Pages changed in 2 orders: 0 in the old writer, 0 in the replacement\n",
+    }
+  })
+}
