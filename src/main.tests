@@ -692,3 +692,10 @@ test "a flag may be repeated, and so may an order that's given to compare" with 
     }
   })
 }
+
+test "a batch that the shell has emptied is refused" with scenarios {
+  with_tool(() => {
+    write_file("b.batch", "")
+    expect run_command("mend b.batch --edited") == refused("b.batch: the batch has no reports")
+  })
+}
