@@ -116,6 +116,11 @@ fn mend(file: cli.File, options: Mend) -> u8 {
 }
 
 fn run(command: Command) -> u8 {
+  // No command ends with exit code 0 or 1 unless it has read a batch that has a report.
+  claim if succeeds {
+    last batch.parse(_) returned reports and not reports.is_empty()
+  }
+
   with Columns, OldWriter = crashes.Contained {} {
     match command {
       :print(file, options) => print(file, options)

@@ -699,3 +699,36 @@ test "a batch that the shell has emptied is refused" with scenarios {
     expect run_command("mend b.batch --edited") == refused("b.batch: the batch has no reports")
   })
 }
+
+type SkippedLine = empty | spaces | comment | commented_report
+
+test "every command refuses a batch of blank lines and comments, but not one with an empty report" (
+  lines: List<SkippedLine>,
+  has_byte_order_mark: Bool,
+) with scenarios {
+  var text = if has_byte_order_mark { "\u{feff}" } else { "" }
+  for line in lines {
+    text.add(match line {
+      :empty => "\n"
+      :spaces => " \t\r\n"
+      :comment => "# Month end\n"
+      :commented_report => "  #report a\n"
+    })
+  }
+
+  with_tool(() => {
+    write_file("none", text)
+    write_file("one", "{text}report a")
+    for command in ["print", "print --old", "print --order a", "compare", "mend", "mend --edited"] {
+      expect run_command("{command} none") == refused("none: the batch has no reports")
+      expect run_command("{command} one").exit_code == 0
+    }
+  })
+}
+
+test "a batch with no reports and some other mistake is refused for that mistake" with scenarios {
+  with_tool(() => {
+    write_file("b.batch", "# Rent\nrow 1 x\n")
+    expect run_command("print b.batch") == refused("b.batch:2: expected `report NAME TITLE` first")
+  })
+}
