@@ -52,7 +52,8 @@ was lost, and 4 if the C code didn't answer, as when it crashes or runs out of m
 
 ## A batch file
 Each line is one call to the old writer. Blank lines, and those that begin with #, are skipped. A
-report's lines come in the order below, and all but the first are optional.
+report's lines come in the order below, and all but the first are optional. Every command refuses a
+batch that has no reports.
 
 | Line | What it does |
 |-|-|
@@ -76,6 +77,9 @@ old writer prints no "Carried forward" at a `new-page`, so `compare` lists that 
 writers differ.
 
 ## What's proved, and what's tested
+It's proved that no command ends with exit code 0 or 1 unless it has read at least one report, apart
+from `--help`. The message for a batch with no reports is only tested.
+
 ### The replacement
 These are proved of the pages that are handed to the C formatter, for any report and any page length.
 Reading the batch before that, and printing the pages after it, are only tested. An entry is a row, a

@@ -48,9 +48,12 @@ fn read_text(file: cli.File) -> Text {
 }
 
 fn parse_batch(file: cli.File, text: Str) -> List<Report> {
-  batch.parse(text) catch e {
+  reports = batch.parse(text) catch e {
     fail bad_input("{file}:{e.line_number}: {e.problem.message}")
   }
+
+  if reports.is_empty() { fail bad_input("{file}: the batch has no reports") }
+  reports
 }
 
 fn read_batch(file: cli.File) -> List<Report> { parse_batch(file, read_text(file)) }
