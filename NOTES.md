@@ -1,11 +1,7 @@
 # Notes
 
 ## Open questions about the spec
-- Where does the page end if `new-page` comes between a heading and its first row or subtotal? Ending
-  it right there would leave the heading alone, against rule 2. So the replacement ends it above the
-  heading, which goes to the new page with that line. If nothing is above the heading, there's no break.
-- Should the message for an unknown word list `new-page`? It doesn't, since a batch with no `new-page`
-  has to get the same answers as before.
+None.
 
 ## Rules that must always hold
 1. In the replacement, a report is identical whatever was printed before it.
@@ -29,7 +25,8 @@
 13. `mend --edited` keeps every byte of the batch that it doesn't mend, and writes no file.
 14. In the replacement, `new-page` never makes a page that has only its title and carried totals.
 15. Adding or removing a `new-page` changes no row, subtotal or total.
-16. `new-page` makes no difference to the answers for a batch that doesn't use it.
+16. `new-page` makes no difference to the answers for a batch that doesn't use it, except that the
+    message for an unknown word lists it.
 17. An amount that isn't spelled as README.md says is refused, and one that's accepted is printed at
     just that value.
 
@@ -41,6 +38,8 @@
   is fed out even with no `end`.
 - In the replacement, `new-page` ends the page with an ordinary break. It does nothing if its report
   prints nothing above it or nothing under it, and never adds a second break where there is one already.
+- In the replacement, a `new-page` between a heading and its first row or subtotal ends the page above
+  the heading. If nothing is above the heading, there's no break.
 - An empty group's "(no entries)" stays with its heading, above a `new-page` that follows the heading.
 - In the old writer, `new-page` makes the same call as `eject`, so it prints no "Carried forward".
 - A `new-page` above a setting is refused at the setting's line, as a row there is.

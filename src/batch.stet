@@ -28,7 +28,7 @@ pub data Report { name: Text, title: Label, steps: List<Step> }
 
 pub table Problem | message: Str {
   unprintable     | "the line has a tab or another control character"
-  unknown_word    | "expected report, a setting, group, row, subtotal, total, eject, end or reset"
+  unknown_word    | "expected report, a setting, group, row, subtotal, new-page, total, eject, end or reset"
   no_report       | "expected `report NAME TITLE` first"
   bad_name        | "a report needs a name, with no comma in it"
   repeated_name   | "another report has this name"

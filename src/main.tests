@@ -732,3 +732,11 @@ test "a batch with no reports and some other mistake is refused for that mistake
     expect run_command("print b.batch") == refused("b.batch:2: expected `report NAME TITLE` first")
   })
 }
+
+test "the message for an unknown word lists new-page" with scenarios {
+  with_tool(() => {
+    write_file("b.batch", "report a\nrow 1 x\nnewpage\nrow 2 y\nend\n")
+    words = "report, a setting, group, row, subtotal, new-page, total, eject, end or reset"
+    expect run_command("print b.batch") == refused("b.batch:3: expected {words}")
+  })
+}
