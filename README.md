@@ -124,9 +124,11 @@ globals that were left behind. These are proved of that search, given the text t
 That some set gives each changed page is checked on every run, and the program stops if none does.
 
 These are only tested:
-- No set is left out of the search, so the named globals are the fewest. On generated batches, each
-  changed page is tried with every smaller set of the nine globals.
-- Running and replaying the old writer, and splitting its text into pages.
+- The named globals are the fewest. The search tries every set of leftovers, but for the settings that
+  the report sets itself, and the group's sum if it has no subtotal. On generated batches, each changed
+  page is tried with every smaller set of the nine globals.
+- Running and replaying the old writer, and splitting its text into pages. Many replays share a process,
+  and each prints what it would in a process of its own.
 - Which earlier reports and lines are blamed. The reports that are named are run by themselves, with
   just their named rows, and have to leave that global behind again.
 - Choosing the orders, and listing and counting the pages that were found.
@@ -149,11 +151,26 @@ These are only tested, on generated batch files and with the real C code:
 - The reports that are named as spoiled are those that `compare` finds changed, and the list's order.
 
 ## Speed
-A million rows print in about a second, or in 3 seconds and 1 GB with a `new-page` after each. `compare`
-takes about 10 seconds for 50 reports of 100 rows, and the number of pairs grows with the square of the
-reports. Each leftover global can double a report's replays: a million rows after one leftover take 6
-seconds, and 50,000 after all nine take 40. If no report clears a sum or a page number, each is blamed
-on all before it: one order of 1,000 such reports prints 40 MB.
+These times are from a machine with 4 cores. A million rows print in about a second, or in 3 seconds and
+1 GB with a `new-page` after each.
 
-For 1,000 small, untidy reports, `mend --edited` takes about a second. `mend` takes about 5, since it
-prints every other report after each untidy one, so its time grows with the square of the reports.
+For 50 reports of 100 rows, `compare` takes about 5 seconds if they're tidy, and 12 to 22 if they leave
+up to all nine globals behind. These shapes of batch are still slow:
+- **Many reports, even tidy ones.** Time and memory both grow with the square of the reports. 200
+  payslips of two rows take about 90 seconds and 20 MB, so 1,000 would take over half an hour. 1,000 need
+  60 MB, 3,000 need 0.5 GB and 6,000 need 1.9 GB. `--order` tries just the orders that you name.
+- **A long report among others,** since both writers print it in two orders for each of them. 20 payslips
+  and a ledger of 500,000 rows take 23 seconds.
+- **Long reports after untidy ones.** Each leftover global can double a report's replays. 50 untidy
+  reports of 1,000 rows take 55 seconds. A million rows after one leftover take 6, and 50,000 after all
+  nine take up to 40.
+
+If no report clears a sum or a page number, each is blamed on all before it: one order of 1,000 such
+reports prints 40 MB.
+
+For 1,000 small, untidy reports, `mend --edited` takes about a second. `mend` prints the batch once for
+each different set of values that a report leaves behind. So 1,000 payslips that leave the same label
+width, and a ledger of 500,000 rows, take 2 seconds. It's still slow on **a large batch in which many
+reports leave different values:**
+- If each of those payslips leaves a different sum, it takes 3 minutes.
+- 1,000 reports of 100 rows that each leave a different heading take 40 seconds, and of one row, 3.

@@ -111,6 +111,7 @@ static TextList old_writer_replay(CallList calls, Globals found, GlobalListList 
   TextList texts = {0};
   size_t work = 0;
   for (size_t at = 0; at < sets.size && work < WORK_PER_PROCESS; at++) {
+    // This undoes the last replay, for every Global from the first to the last.
     for (Global global = Global_page_length; global <= Global_running_sum; global++) {
       restore(global, start);
     }

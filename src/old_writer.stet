@@ -1,7 +1,7 @@
 // Runs the older C report writer, which is in legacy/. old_writer.c answers the port.
 //
 // package.stet gives each call a new process, so every run begins with the globals as the C source
-// sets them, and no reset function has to know them all.
+// sets them. Only the replays that share a call rely on Global to list them all.
 import ./batch { Call, PageLength, Report }
 import ./columns { Label, Money, Negatives, Width }
 
