@@ -59,6 +59,73 @@ test "compare names the earlier calls behind each changed page" with scenarios {
   })
 }
 
+test "compare blames an open group along with the rows that it let into a subtotal" with scenarios {
+  with_tool(() => {
+    write_file(
+      "b.batch",
+      "report open\ngroup G\nend\nreport tidy\nrow 5 x\ntotal\nend\n"
+        + "report bill\ngroup H\nsubtotal\nend\n",
+    )
+    expected = """
+      Printed alone, the writers differ
+        open, page 1
+          page 1, line 4, old         |(end of page)
+          page 1, line 4, replacement |  (no entries)
+
+      In the order open,tidy
+        old writer: tidy, page 1
+          page 1, line 3, alone |x                                          5.00
+          page 1, line 3, here  |G (continued)
+          rw_heading = "G"
+            left by open: rw_group at line 2
+
+      In the order open,tidy,bill
+        old writer: tidy, page 1
+          page 1, line 3, alone |x                                          5.00
+          page 1, line 3, here  |G (continued)
+          rw_heading = "G"
+            left by open: rw_group at line 2
+        old writer: bill, page 1
+          page 1, line 4, alone |  Subtotal                                 0.00
+          page 1, line 4, here  |  Subtotal                                 5.00
+          rw_group_sum = 5.00
+            left by open: rw_group at line 2
+            left by tidy: rw_row at line 5
+
+      bill is spoiled by open, through rw_group_sum
+      bill is spoiled by tidy, through rw_group_sum
+      tidy is spoiled by open, through rw_heading
+      Pages changed in 8 orders: 3 in the old writer, 0 in the replacement\n
+      """
+    expect run_command("compare b.batch") == CommandResult { exit_code: 1, stdout: expected }
+  })
+}
+
+test "compare doesn't blame widths or amounts that cancel out" with scenarios {
+  with_tool(() => {
+    write_file(
+      "b.batch",
+      "report a\npage-length 6\nlabel-width 31\namount-width 15\n"
+        + "group G\nrow 1 x\nend\nreset rw_heading\n"
+        + "report even\npage-length 9\nrow 4 in\nrow -4 out\nend\n"
+        + "report b\npage-length 60\nrow 2 p\nrow 2 q\nrow 2 r\ntotal\nend\n",
+    )
+    expected = """
+      In the order a,even,b
+        old writer: b, page 1
+          page 1, line 6, alone |Total                                      6.00
+          page 1, line 6, here  |Total                                      7.00
+          rw_running_sum = 1.00
+            left by a: rw_row at line 6
+
+      b is spoiled by a, through rw_running_sum
+      Pages changed in 1 order: 1 in the old writer, 0 in the replacement\n
+      """
+    expect run_command("compare b.batch --order a,even,b")
+      == CommandResult { exit_code: 1, stdout: expected }
+  })
+}
+
 test "compare doesn't blame rows that a reset has cleared" with scenarios {
   with_tool(() => {
     write_file(
@@ -149,6 +216,24 @@ test "compare names the fewest globals for each page when all nine are left behi
       """
     expect run_command("compare b.batch --order a,b")
       == CommandResult { exit_code: 1, stdout: expected }
+  })
+}
+
+test "compare lists a stranded heading even with no order to try" with scenarios {
+  with_tool(() => {
+    write_file(
+      "b.batch",
+      "report a\npage-length 6\nrow 1 x\nrow 2 y\ngroup Fees\nrow 3 z\nsubtotal\nend\n",
+    )
+    expected = """
+      Printed alone, the writers differ
+        a, pages 1-2
+          page 1, line 5, old         |Fees
+          page 1, line 5, replacement |Carried forward                            3.00
+
+      Pages changed in 0 orders: 0 in the old writer, 0 in the replacement\n
+      """
+    expect run_command("compare b.batch") == CommandResult { stdout: expected }
   })
 }
 

@@ -58,6 +58,29 @@ test "mend tells apart reports whose leftovers are alike, and none spoils itself
   })
 }
 
+test "mend lists reports that leave the same sum, beside one that leaves the largest"
+    with scenarios {
+  with_tool(() => {
+    write_file(
+      "b.batch",
+      "report a\nrow 1 x\nnew-page\nrow 1 y\nend\n"
+        + "report b\nrow 0.50 x\nnew-page\nrow 1.50 y\nend\n"
+        + "report big\nrow 92233720368547754.07 z\nend\n"
+        + "report c\ntotal\nend\n",
+    )
+    expected = """
+      big spoils a, b, c
+        after line 13: add reset rw_running_sum
+      a spoils b, c
+        after line 5: add reset rw_running_sum
+      b spoils a, c
+        after line 10: add reset rw_running_sum
+      Reports to mend: 3 of 4\n
+      """
+    expect run_command("mend b.batch") == CommandResult { exit_code: 1, stdout: expected }
+  })
+}
+
 const untidy_batch = """
   report wide
   negatives brackets

@@ -18,6 +18,32 @@ test "the replacement prints a report as if it were by itself" with scenarios {
   })
 }
 
+test "the old writer passes a report's style, group, sum and page number on" with scenarios {
+  with_tool(() => {
+    write_file(
+      "b.batch",
+      "report bill\nrow -1 Fee\ntotal\nend\n"
+        + "report slip\nlabel-width 16\namount-width 9\nnegatives brackets\n"
+        + "group Pay\nrow 5 Clerk\neject\n",
+    )
+    expected = """
+      slip                Page 1
+      --------------------------
+      Pay
+        Clerk               5.00
+      \x0cbill                Page 2
+      --------------------------
+      Brought forward       5.00
+      Pay (continued)
+        Fee                (1.00)
+      Total                 4.00
+      \x0c
+      """
+    expect run_command("print b.batch --old --order slip,bill")
+      == CommandResult { stdout: expected }
+  })
+}
+
 test "with resets, both writers print each report as if it were by itself" with scenarios {
   with_tool(() => {
     write_file("b.batch", batch_with_resets)
@@ -53,6 +79,40 @@ test "an amount may have a sign, a bare point or leading zeros, and ends at the 
       s                     7.25
       250.00 Rent           1.00
       Total                27.75
+      \x0c
+      """
+    expect run_command("print b.batch") == CommandResult { stdout: expected }
+  })
+}
+
+test "the replacement breaks full pages, and keeps wide labels and empty groups" with scenarios {
+  with_tool(() => {
+    write_file(
+      "b.batch",
+      "report s Statement\npage-length 7\nlabel-width 16\namount-width 9\nnegatives brackets\n"
+        + "row 1200 Opening\nrow -50 Fee\nrow 3 A label that is too wide\n"
+        + "group Refunds\nrow -1300.5 Parcel\nsubtotal\ngroup Other\ntotal\n",
+    )
+    expected = """
+      Statement           Page 1
+      --------------------------
+      Opening           1,200.00
+      Fee                 (50.00)
+      A label that is too wide      3.00
+      Carried forward   1,153.00
+      \x0cStatement           Page 2
+      --------------------------
+      Brought forward   1,153.00
+      Refunds
+        Parcel         (1,300.50)
+        Subtotal       (1,300.50)
+      Carried forward    (147.50)
+      \x0cStatement           Page 3
+      --------------------------
+      Brought forward    (147.50)
+      Other
+        (no entries)
+      Total              (147.50)
       \x0c
       """
     expect run_command("print b.batch") == CommandResult { stdout: expected }

@@ -57,6 +57,14 @@ test "an amount with a third decimal place or an exponent is refused at its line
   })
 }
 
+test "the amount that takes a batch over the limit is refused, whatever its sign" with scenarios {
+  with_tool(() => {
+    write_file("b.batch", "report a\nrow -92233720368547758.07 x\nend\nreport b\nrow 0.01 y\nend\n")
+    expect run_command("print b.batch")
+      == refused("b.batch:5: the batch's amounts add up to more than the old writer can hold")
+  })
+}
+
 test "a batch that the shell has emptied is refused" with scenarios {
   with_tool(() => {
     write_file("b.batch", "")
@@ -94,6 +102,14 @@ test "a batch with no reports and some other mistake is refused for that mistake
   with_tool(() => {
     write_file("b.batch", "# Rent\nrow 1 x\n")
     expect run_command("print b.batch") == refused("b.batch:2: expected `report NAME TITLE` first")
+  })
+}
+
+test "compare refuses a mistake in a later order before it tries the first" with scenarios {
+  with_tool(() => {
+    write_file("b.batch", "report a\nrow 1 x\nend\nreport b\ntotal\nend\n")
+    expect run_command("compare b.batch --order a,b --order b,a,b")
+      == refused("--order: b is named twice")
   })
 }
 
