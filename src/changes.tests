@@ -48,9 +48,7 @@ test "leftovers that cancel each other aren't named" {
   expect behind("label-width 31\namount-width 15\nrow 1\nend", "total") == "1:running_sum"
 }
 
-fn page_of(text: Str, number: Int) -> Text? {
-  text.trim_chars("\x0c").split('\x0c').get(number - 1).map(page => copy page)
-}
+fn page_of(text: Str, number: Int) -> Text? { samples.pages_in(text).get(number - 1) }
 
 // Every set of globals, whether or not they were left behind. Each bit of a number picks one.
 fn all_sets() -> List<List<Global>> {

@@ -45,8 +45,8 @@ fn listed_pages(text: Str, name: Str) -> List<Int> {
 }
 
 fn differing_pages(alone: Str, here: Str) -> List<Int> {
-  expected = alone.trim_chars("\x0c").split('\x0c').list()
-  actual = here.trim_chars("\x0c").split('\x0c').list()
+  expected = samples.pages_in(alone)
+  actual = samples.pages_in(here)
   numbers: List<Int> = List.filled_by(max(expected.size, actual.size), at => at + 1)
   numbers.filter(number => expected.get(number - 1) != actual.get(number - 1))
 }

@@ -1,6 +1,8 @@
+import ./samples
+
 // Describes the edits for one report, whose lines end with `;`.
 fn described(lines: Str) -> Text {
-  [report] = batch.parse(lines.replace(";", "\n")) else panic("there's one report")
+  [report] = samples.parse(lines) else panic("there's one report")
   alone = old_writer.run([report])[0]
   edits = for_report(report, alone.left.differences(alone.found))
   edits.map(each => each.description()).join("; ")

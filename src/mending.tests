@@ -5,7 +5,7 @@ import ./new_writer
 
 // Lists the mends of a batch whose lines end with `;`.
 fn listed(lines: Str) -> Text {
-  reports = batch.parse(lines.replace(";", "\n"))
+  reports = samples.parse(lines)
   Mending(reports).list()
 }
 
@@ -111,9 +111,7 @@ data BatchFile {
 } where 1 <= samples.size <= 3 and 1 <= spellings.size <= 5
 
 fn BatchFile.text(self) -> Text {
-  var plain = ""
-  for at, sample in @samples { plain.add(sample.source("n{at}")) }
-
+  plain = samples.batch_text(@samples)
   var text = if @has_byte_order_mark { "\u{feff}" } else { "" }
   lines = plain.lines()
   for at, line in lines {

@@ -5,8 +5,7 @@ import ./samples { Sample }
 
 // Returns the words of each line of each page.
 fn read_pages(text: Str) -> List<List<List<Str>>> {
-  sheets = text.split('\x0c').filter(sheet => sheet != "")
-  sheets.map(sheet => sheet.lines().map(line => line.words().list()))
+  samples.pages_in(text).map(page => page.lines().map(line => line.words().list()))
 }
 
 fn amount_on(line: [Str]) -> Money {

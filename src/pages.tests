@@ -1,9 +1,12 @@
+import ./samples
+
+// Lays out one report, whose lines end with `;`.
 fn pages_of(calls: Str, length: PageLength) -> List<Page> {
-  lay_out("T", entries.of_steps(batch.parse("report a\n{calls}")[0].steps), length)
+  lay_out("T", entries.of_steps(samples.parse("report a; {calls}")[0].steps), length)
 }
 
 test "a group that runs over has its total carried and its heading repeated" {
-  expect pages_of("group G\nrow 1 a\nrow 2 b\nrow -7 c\nsubtotal", 6) == [
+  expect pages_of("group G; row 1 a; row 2 b; row -7 c; subtotal", 6) == [
     [
       :title("T", 1),
       :rule,
@@ -25,7 +28,7 @@ test "a group that runs over has its total carried and its heading repeated" {
 }
 
 test "a heading moves to the next page only if its first line doesn't fit" {
-  calls = "row 1 a\nrow 2 b\ngroup G\nrow 4 c"
+  calls = "row 1 a; row 2 b; group G; row 4 c"
   expect pages_of(calls, 6) == [
     [:title("T", 1), :rule, :row("a", 1, false), :row("b", 2, false), :carried_forward(3)],
     [:title("T", 2), :rule, :brought_forward(3), :heading("G"), :row("c", 4, true)],
@@ -35,10 +38,9 @@ test "a heading moves to the next page only if its first line doesn't fit" {
 
 test "a report with nothing to say has no pages" { expect pages_of("end", 6).is_empty() }
 
-// Sketches a report's pages without their titles and carried totals. Its lines end with `;`.
+// Sketches a report's pages without their titles and carried totals.
 fn sketch(calls: Str) -> Text {
-  sketches = pages_of(calls.replace(";", "\n"), 60)
-    .map(page => { page.filter_map(line => label_on(line)).join(" ") })
+  sketches = pages_of(calls, 60).map(page => { page.filter_map(line => label_on(line)).join(" ") })
 
   sketches.join(" | ")
 }
@@ -141,7 +143,7 @@ test "every short report breaks just where a plain model does" {
   total = each("", "t")
   for body in all_bodies(7) {
     letters = body + total
-    printed = pages_of(letters.char_list().map(call_of).join("\n"), length)
+    printed = pages_of(letters.char_list().map(call_of).join(";"), length)
     expect (letters, printed.map(page => page.map(letter_of).join("")))
       == (letters, modeled_pages(letters, length))
   }

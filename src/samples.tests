@@ -1,5 +1,4 @@
-// Reports for tests to generate. Pages are short and amounts are few, so that pages often break
-// and sums often cancel.
+// Reports for tests to write out or generate, and a reader for the pages that they print.
 import ./batch { Report, Resettable }
 import ./columns { Negatives }
 
@@ -12,6 +11,7 @@ pub type Ending = end | eject
 pub data Section { is_group: Bool, amounts: List<SmallAmount>, has_subtotal: Bool }
   where amounts.size <= 8
 
+// Pages are short and amounts are few, so that pages often break and sums often cancel.
 pub data Sample {
   page_length: ShortPage?,
   label_width: NarrowColumn?,
@@ -36,7 +36,7 @@ fn Sample.body(self) -> List<Text> {
   lines
 }
 
-pub fn Sample.source(self, name: Str) -> Text {
+fn Sample.source(self, name: Str) -> Text {
   var text = "report {name}\n"
   if @page_length is some(length) { text.add("page-length {length}\n") }
   if @label_width is some(width) { text.add("label-width {width}\n") }
@@ -50,8 +50,19 @@ pub fn Sample.source(self, name: Str) -> Text {
 }
 
 // The reports are named n0, n1 and so on.
-pub fn reports(samples: [Sample]) -> List<Report> {
+pub fn batch_text(samples: [Sample]) -> Text {
   var text = ""
   for at, sample in samples { text.add(sample.source("n{at}")) }
-  batch.parse(text)
+  text
+}
+
+pub fn reports(samples: [Sample]) -> List<Report> { batch.parse(batch_text(samples)) }
+
+// Reads a batch whose lines end with `;`.
+pub fn parse(lines: Str) -> List<Report> { batch.parse(lines.replace(";", "\n")) }
+
+// The tests' own reader, which is kept apart from `changes.split_pages` so that it can check that.
+pub fn pages_in(text: Str) -> List<Str> {
+  sheets = text.trim_chars("\x0c")
+  if sheets.is_empty() { [] } else { sheets.split('\x0c').list() }
 }

@@ -3,7 +3,7 @@ import ./samples { Sample }
 
 // Returns the reports and line numbers behind a global, in a batch whose lines end with `;`.
 fn behind(global: Global, lines: Str) -> Text {
-  reports = batch.parse(lines.replace(";", "\n"))
+  reports = samples.parse(lines)
   found = find(global, reports, old_writer.run(reports))
   found.map(source => "{source.report}{source.steps.map(step => step.line_number)}").join(" ")
 }
