@@ -1,7 +1,7 @@
 #!/bin/sh
 # Makes the real C code fail, by limiting its process to STET_FOREIGN_MB megabytes. An answer may
-# take a quarter of that. This runs in an empty folder, with the built program in $PROGRAM.
-set -eu
+# take a quarter of that.
+. "$(dirname "$0")/helpers.sh"
 
 # This prints about 5 MB.
 awk 'BEGIN {
@@ -10,15 +10,14 @@ awk 'BEGIN {
   print "total\nend"
 }' > batch
 
-run_within() {
-  what="$2 within $1 MB"
-  code=0
-  STET_FOREIGN_MB=$1 "$PROGRAM" $2 batch > out 2> err || code=$?
+# Saves what a command prints with no limit.
+save_whole() {
+  expect_exit 0 "$PROGRAM" $1 batch
+  mv out whole
 }
 
-fail() {
-  echo "$what: expected $1, but got exit code $code and $(wc -c < out) bytes: $(cat err)"
-  exit 1
+run_within() {
+  run env STET_FOREIGN_MB="$1" "$PROGRAM" $2 batch
 }
 
 expect_no_answer() {
@@ -32,7 +31,7 @@ expect_whole() {
 
 # Wherever the memory runs out, a command prints what it would with no limit, or says that it can't.
 for command in print 'print --old' compare mend 'mend --edited'; do
-  "$PROGRAM" $command batch > whole
+  save_whole "$command"
 
   # The text is too long to be an answer.
   for megabytes in 12 14 16 18; do
@@ -57,6 +56,6 @@ awk 'BEGIN {
 }' > batch
 run_within 40 mend
 expect_no_answer
-"$PROGRAM" mend --edited batch > whole
+save_whole 'mend --edited'
 run_within 40 'mend --edited'
 expect_whole

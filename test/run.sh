@@ -1,29 +1,13 @@
 #!/bin/sh
-# Tests the output and exit codes of the built program, $PROGRAM. It runs in an empty folder.
-set -eu
-
-# Runs a command, saves what it prints in the files out and err, and checks its exit code.
-expect_exit() {
-  expected_code=$1
-  shift
-  code=0
-  "$@" > out 2> err || code=$?
-  if [ "$code" != "$expected_code" ]; then
-    echo "$*: expected exit code $expected_code, but got $code: $(cat err)"
-    exit 1
-  fi
-}
-
-expect_text() {
-  grep -qF -- "$2" "$1" || { echo "expected '$2' in $1, but got: $(cat "$1")"; exit 1; }
-}
+# Tests the output and exit codes of the built program.
+. "$(dirname "$0")/helpers.sh"
 
 printf 'report bill\nrow -1 Fee\ntotal\nend\n' > batch
 expect_exit 0 "$PROGRAM" print batch
 expect_text out 'Total                                     -1.00'
 
 # The README's examples.
-example=$(dirname "$0")/../examples/month-end.batch
+example=$project/examples/month-end.batch
 expect_exit 1 "$PROGRAM" compare "$example"
 expect_text out 'left by rent: rw_set_page_length at line 14'
 expect_text out 'statement is spoiled by refunds, through rw_running_sum'
@@ -31,21 +15,24 @@ expect_text out 'Pages changed in 14 orders: 8 in the old writer, 0 in the repla
 expect_exit 0 "$PROGRAM" compare "$example" --order payroll,statement
 expect_exit 1 "$PROGRAM" mend "$example"
 expect_text out 'after line 18: add reset rw_page_length'
-"$PROGRAM" mend "$example" --edited > mended
+expect_exit 0 "$PROGRAM" mend "$example" --edited
+mv out mended
 expect_exit 0 "$PROGRAM" compare mended
 
 for name in payroll rent refunds statement; do
-  "$PROGRAM" print "$example" --old --order $name
-done > each_alone
+  expect_exit 0 "$PROGRAM" print "$example" --old --order $name
+  cat out >> each_alone
+done
 expect_exit 0 "$PROGRAM" print "$example"
 cmp each_alone out
 
 # The C formatter keeps its style in globals, and only a new process for each report clears them.
 # Each setting has to change its own report, and leave the next one as it is alone.
 expect_setting_stays() {
-  printf 'report styled\n%s\nrow -1 Fee\ntotal\nend\n' "$1" | cat - batch > pair
+  printf 'report %b\nrow -1 Fee\ntotal\nend\n' "styled\n$1" bill > pair
   for name in styled bill; do
-    "$PROGRAM" print pair --old --order $name > $name
+    expect_exit 0 "$PROGRAM" print pair --old --order $name
+    mv out $name
   done
   expect_text styled "$3"
   expect_text bill 'Total                                     -1.00'
@@ -98,9 +85,11 @@ awk 'BEGIN {
 expect_exit 1 "$PROGRAM" mend many
 expect_text out "r1000 spoils $(seq -f 'r%g' -s ', ' 999)"
 expect_text out 'Reports to mend: 1000 of 1000'
-"$PROGRAM" mend many --edited > mended
+expect_exit 0 "$PROGRAM" mend many --edited
+mv out mended
 expect_exit 0 "$PROGRAM" mend mended
-"$PROGRAM" print many > each_alone
+expect_exit 0 "$PROGRAM" print many
+mv out each_alone
 expect_exit 0 "$PROGRAM" print mended --old
 cmp each_alone out
 
@@ -109,8 +98,9 @@ expect_text err 'no such file or folder'
 
 # Output that's lost is never taken for success, or for a changed page.
 if [ -c /dev/full ]; then
+  printf 'report slip\nnegatives brackets\nreport bill\nrow -1 Fee\ntotal\nend\n' > untidy
   for command in print compare mend 'mend --edited'; do
-    expect_exit 3 sh -c '"$PROGRAM" $1 pair > /dev/full' sh "$command"
+    expect_exit 3 sh -c '"$PROGRAM" $1 untidy > /dev/full' sh "$command"
     expect_text err 'the output is incomplete'
   done
 fi

@@ -1,6 +1,6 @@
 #!/bin/sh
-# Runs the built program, $PROGRAM, on batches that call for many replays. It runs in an empty folder.
-set -eu
+# Runs the built program on batches that call for many replays.
+. "$(dirname "$0")/helpers.sh"
 
 # Runs a command, and checks that it ends in time with exit code 1, and the cksum of what it prints.
 # It gets four times its target, since the scripts run side by side, on a machine that may be slow.
@@ -8,15 +8,10 @@ expect_findings() {
   target_seconds=$1
   expected_sum=$2
   shift 2
-  code=0
-  timeout $((4 * target_seconds)) "$PROGRAM" "$@" > out || code=$?
-  if [ "$code" = 124 ]; then
-    echo "$*: took over four times its $target_seconds seconds"
-    exit 1
-  elif [ "$code" != 1 ] || [ "$(cksum < out)" != "$expected_sum" ]; then
-    echo "$*: expected exit code 1 and cksum $expected_sum, but got $code and $(cksum < out)"
-    exit 1
-  fi
+
+  # A command that runs out of time gives exit code 124.
+  expect_exit 1 timeout $((4 * target_seconds)) "$PROGRAM" "$@"
+  [ "$(cksum < out)" = "$expected_sum" ] || fail "cksum $expected_sum, and not $(cksum < out)"
 }
 
 # Every other report sets its own layout, and none closes its group or its page.
