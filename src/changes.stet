@@ -73,24 +73,25 @@ spec fn has_page(text: Str, difference: Difference) -> Bool {
 // A replay with just these globals printed this text.
 spec fn was_printed(globals: [Global], text: Str) -> Bool {
   any OldWriter.replay(_, _, sets) returned answer {
-    answer is :ok(texts)
-      and any at in 0..texts.size { sets.get(at) == globals and texts[at] == text }
+    answer is :ok(by_set)
+      and any at, texts in by_set { sets.get(at) == globals and texts[0] == text }
   }
 }
 
 // A replay with just these globals gave the changed page.
 spec fn is_enough(globals: [Global], difference: Difference) -> Bool {
   any OldWriter.replay(_, _, sets) returned answer {
-    answer is :ok(texts)
-      and any at, text in texts { sets.get(at) == globals and has_page(text, difference) }
+    answer is :ok(by_set)
+      and any at, texts in by_set { sets.get(at) == globals and has_page(texts[0], difference) }
   }
 }
 
 // A replay with just these globals gave some other page, or none.
 spec fn is_ruled_out(globals: [Global], difference: Difference) -> Bool {
   any OldWriter.replay(_, _, sets) returned answer {
-    answer is :ok(texts)
-      and any at, text in texts { sets.get(at) == globals and not has_page(text, difference) }
+    answer is :ok(by_set) and any at, texts in by_set {
+      sets.get(at) == globals and not has_page(texts[0], difference)
+    }
   }
 }
 
@@ -119,8 +120,8 @@ pub fn find(report: Report, alone: Trace, in_batch: Trace) -> List<ChangedPage> 
   }
 
   // Each replay is of this report, with the values that it found in the batch.
-  claim before OldWriter.replay(calls, found, _) {
-    calls == report.steps.map(step => step.call) and found == in_batch.found
+  claim before OldWriter.replay(reports, found, _) {
+    reports == [report.steps.map(step => step.call)] and found == in_batch.found
   }
 
   sets = candidates(report, alone, in_batch)
@@ -143,7 +144,7 @@ pub fn find(report: Report, alone: Trace, in_batch: Trace) -> List<ChangedPage> 
 
     if tried == first + texts.size {
       first = tried
-      texts = old_writer.replay(report, in_batch.found, sets[first..])
+      texts = old_writer.replay([report], in_batch.found, sets[first..]).flat_map(each => each)
     }
 
     text = texts[tried - first]

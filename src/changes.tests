@@ -1,3 +1,4 @@
+import ./old_writer { Globals }
 import ./samples { Sample }
 
 fn changes_in_last(reports: [Report]) -> List<ChangedPage> {
@@ -50,6 +51,10 @@ test "leftovers that cancel each other aren't named" {
 
 fn page_of(text: Str, number: Int) -> Text? { samples.pages_in(text).get(number - 1) }
 
+fn replayed(report: Report, found: Globals, globals: List<Global>) -> Text {
+  old_writer.replay([report], found, [globals])[0][0]
+}
+
 // Every set of globals, whether or not they were left behind. Each bit of a number picks one.
 fn all_sets() -> List<List<Global>> {
   List.filled_by(1 << Global.all.size, bits => {
@@ -63,7 +68,7 @@ fn expect_fewest(report: Report, in_batch: Trace, changed: [ChangedPage]) {
     pages = changed.filter(page => page.globals == globals or page.globals.size > globals.size)
     if pages.is_empty() { continue }
 
-    text = old_writer.replay(report, in_batch.found, [globals])[0]
+    text = replayed(report, in_batch.found, globals)
     for page in pages {
       number = page.difference.number
       expect (page_of(text, number) == page_of(in_batch.text, number)) == (page.globals == globals)
@@ -96,10 +101,10 @@ test "the fewest are named even if no single global could be left out of a large
   reports = batch.parse("report a\nlabel-width 31\namount-width 15\nrow 1\nend\nreport b\ntotal")
   in_batch = old_writer.run(reports)[1]
   larger: List<Global> = [:label_width, :amount_width, :running_sum]
-  expect old_writer.replay(reports[1], in_batch.found, [larger]) == [in_batch.text]
+  expect replayed(reports[1], in_batch.found, larger) == in_batch.text
   for dropped in larger {
     others = larger.filter(global => global != dropped)
-    expect old_writer.replay(reports[1], in_batch.found, [others])[0] != in_batch.text
+    expect replayed(reports[1], in_batch.found, others) != in_batch.text
   }
 
   expect changes_in_last(reports).map(page => page.globals) == [[:running_sum]]
@@ -146,7 +151,7 @@ test "a leftover that's left out of the search makes no difference, whatever it 
   sets: [[Global]] = [globals, Global.all]
   for set in sets {
     searched = set.filter(global => can_affect(global, reports[1]))
-    texts = old_writer.replay(reports[1], found, [set, searched])
-    expect texts[0] == texts[1]
+    by_set = old_writer.replay(reports[1..], found, [set, searched])
+    expect by_set[0] == by_set[1]
   }
 }

@@ -118,10 +118,7 @@ test "a group that's left open is blamed for the subtotal that it lets a tidy re
 }
 
 fn process_count() -> Int {
-  OldWriter.run.calls.size
-    + OldWriter.replay.calls.size
-    + OldWriter.replay_each.calls.size
-    + Columns.format.calls.size
+  OldWriter.run.calls.size + OldWriter.replay.calls.size + Columns.format.calls.size
 }
 
 // Each C call starts a process, which takes far longer than printing a short report.

@@ -18,16 +18,13 @@ pub Contained is OldWriter {
     tasks.isolated(() => OldWriter.run(reports)) catch _ { :malformed }
   }
 
-  fn replay(self, calls: [Call], found: Globals, sets: [List<Global>]) -> OldWriter.replay {
-    tasks.isolated(() => OldWriter.replay(calls, found, sets)) catch _ { :malformed }
-  }
-
-  fn replay_each(
+  fn replay(
     self,
     reports: [List<Call>],
     found: Globals,
-    restored: [Global],
-  ) -> OldWriter.replay_each {
-    tasks.isolated(() => OldWriter.replay_each(reports, found, restored)) catch _ { :malformed }
+    sets: [List<Global>],
+    all: [Global],
+  ) -> OldWriter.replay {
+    tasks.isolated(() => OldWriter.replay(reports, found, sets, all)) catch _ { :malformed }
   }
 }

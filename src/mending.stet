@@ -2,7 +2,7 @@
 import ./batch { Report }
 import ./changes
 import ./edits { Edit }
-import ./old_writer { Globals, Trace }
+import ./old_writer { Global, Globals, Trace }
 
 // `position` is the report's place in the batch.
 data Mend { position: Size, edits: List<Edit> }
@@ -30,7 +30,7 @@ fn Mending.spoiled_by(self, left: Globals, alike: [Mend]) -> List<Size> {
   // A report is run only after some other, since its amounts might overflow if they counted twice.
   others =
     List.filled_by(@reports.size, at => at).filter(at => alike.any(mend => mend.position != at))
-  texts = old_writer.print_each_after(left, others.map(at => @reports[at]))
+  texts = old_writer.replay(others.map(at => @reports[at]), left, [Global.all])[0]
   var spoiled = List<Size>()
   for at, other in others {
     if changes.differences(@alone[other].text, texts[at]).is_empty() { continue }

@@ -36,7 +36,7 @@ test "feeding out an earlier report's page doesn't count as being spoiled" {
 test "a report that has the largest amount isn't run after itself" {
   expect listed("report a; row 92233720368547758.07; end; report b; total; end")
     .starts_with("a spoils b\n")
-  expect OldWriter.replay_each.calls.map(call => call.args.reports.size) == [1]
+  expect OldWriter.replay.calls.map(call => call.args.reports.size) == [1]
 }
 
 fn expect_list_agrees_with_compare(reports: [Report]) {
@@ -90,14 +90,14 @@ test "each report is replayed at most once for each different set of values that
 
   // A report's first call has its name.
   var replayed = List<(List<Text>, Text)>()
-  for call in OldWriter.replay_each.calls {
+  for call in OldWriter.replay.calls {
+    expect call.args.sets == [Global.all]
     values = Global.all.map(global => call.args.found.value(global))
     for calls in call.args.reports { replayed.push((values, "{calls[0]}")) }
   }
 
   expect Set.of(replayed).size == replayed.size
   expect OldWriter.run.calls.sum(call => call.args.reports.size) == reports.size
-  expect OldWriter.replay never called
 }
 
 // How one line of a generated batch is written.

@@ -94,8 +94,11 @@ static TraceList old_writer_run(CallListList reports) {
   return traces;
 }
 
-static Text replay(CallList calls, Globals found, GlobalList restored, const Globals *start) {
-  for (size_t at = 0; at < restored.size; at++) restore(restored.data[at], found);
+static void restore_each(GlobalList globals, Globals values) {
+  for (size_t at = 0; at < globals.size; at++) restore(globals.data[at], values);
+}
+
+static Text print_report(CallList calls, const Globals *start) {
   Capture capture;
   rw_out = begin_capture(&capture);
   for (size_t at = 0; at < calls.size; at++) make_call(calls.data[at], start);
@@ -103,30 +106,24 @@ static Text replay(CallList calls, Globals found, GlobalList restored, const Glo
 }
 
 // Counts bytes printed and calls made. This much takes a few times as long as starting a process,
-// so little memory is held, and little is wasted if the caller needs only the first text.
+// so little memory is held, and little is wasted if the caller needs only the first set.
 #define WORK_PER_PROCESS (1 << 20)
 
-static TextList old_writer_replay(CallList calls, Globals found, GlobalListList sets) {
+static TextListList old_writer_replay(CallListList reports, Globals found, GlobalListList sets,
+                                      GlobalList all) {
   Globals start = read_globals();
-  TextList texts = {0};
+  TextListList by_set = {0};
   size_t work = 0;
-  for (size_t at = 0; at < sets.size && work < WORK_PER_PROCESS; at++) {
-    // This undoes the last replay, for every Global from the first to the last.
-    for (Global global = Global_page_length; global <= Global_running_sum; global++) {
-      restore(global, start);
+  for (size_t set = 0; set < sets.size && work < WORK_PER_PROCESS; set++) {
+    TextList texts = {0};
+    for (size_t at = 0; at < reports.size; at++) {
+      restore_each(all, start);  // This undoes the last replay.
+      restore_each(sets.data[set], found);
+      Text text = print_report(reports.data[at], &start);
+      stet_push(&texts, text);
+      work += text.size + reports.data[at].size;
     }
-    Text text = replay(calls, found, sets.data[at], &start);
-    stet_push(&texts, text);
-    work += text.size + calls.size;
+    stet_push(&by_set, texts);
   }
-  return texts;
-}
-
-static TextList old_writer_replay_each(CallListList reports, Globals found, GlobalList restored) {
-  Globals start = read_globals();
-  TextList texts = {0};
-  for (size_t at = 0; at < reports.size; at++) {
-    stet_push(&texts, replay(reports.data[at], found, restored, &start));
-  }
-  return texts;
+  return by_set;
 }

@@ -54,15 +54,17 @@ pub data Trace { text: Text, found: Globals, after_each_call: List<Counters>, le
 pub port OldWriter {
   run(reports: [List<Call>]) within forever -> List<Trace>
 
-  // Makes the calls once for each set, in one process. Each time, that set's globals begin with
-  // their values in `found`, and the others with their starting values. It leaves out the
-  // remaining sets once it has printed about a megabyte.
-  replay(calls: [Call], found: Globals, sets: [List<Global>]) within forever -> List<Text>
-    guarded claim if result is :ok(texts) { min(1, sets.size) <= texts.size <= sets.size }
-
-  // Replays each of the reports in one process, with the `restored` globals set from `found`.
-  replay_each(reports: [List<Call>], found: Globals, restored: [Global]) within forever
-    -> List<Text>
+  // Prints every report once for each set, in one process, and gives a list of texts for each set.
+  // Before each report, it puts `all` the globals back to their starting values, and then gives
+  // those in the set their values in `found`. It leaves out the remaining sets once it has printed
+  // about a megabyte.
+  replay(reports: [List<Call>], found: Globals, sets: [List<Global>], all: [Global]) within forever
+    -> List<List<Text>>
+    require all == Global.all  // The C code has no list of them.
+    guarded claim if result is :ok(by_set) {
+      min(1, sets.size) <= by_set.size <= sets.size
+        and by_set.all(texts => texts.size == reports.size)
+    }
 }
 
 fn calls_of(report: Report) -> List<Call> { report.steps.map(step => step.call) }
@@ -75,15 +77,10 @@ pub fn run(reports: [Report]) -> List<Trace> {
 
 pub fn print(reports: [Report]) -> Text { run(reports).map(each => each.text).join("") }
 
-// Prints a report as if earlier ones had left only one set of globals behind. It does so for the
+// Prints each report as if earlier ones had left only one set of globals behind. It does so for the
 // first set, and for as many of the next as fit in the same C call.
-pub fn replay(report: Report, found: Globals, sets: [List<Global>]) -> List<Text> {
-  :ok(texts) = OldWriter.replay(calls_of(report), found, sets) else fail NoAnswer {}
-  texts
-}
-
-// Prints each report as if it came right after one that left these globals.
-pub fn print_each_after(left: Globals, reports: [Report]) -> List<Text> {
-  :ok(texts) = OldWriter.replay_each(reports.map(calls_of), left, Global.all) else fail NoAnswer {}
-  texts
+pub fn replay(reports: [Report], found: Globals, sets: [List<Global>]) -> List<List<Text>> {
+  :ok(by_set) = OldWriter.replay(reports.map(calls_of), found, sets, Global.all)
+    else fail NoAnswer {}
+  by_set
 }

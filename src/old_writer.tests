@@ -63,8 +63,8 @@ test "the listed globals are all that one report passes to the next" (
 ) {
   reports = samples.reports([first, second])
   later = run(reports)[1]
-  expect replay(reports[1], later.found, [Global.all]) == [later.text]
-  expect replay(reports[1], later.found, [[]]) == [print(reports[1..])]
+  expect replay(reports[1..], later.found, [Global.all]) == [[later.text]]
+  expect replay(reports[1..], later.found, [[]]) == [[print(reports[1..])]]
 }
 
 test "a replay prints the same after other replays as in a process of its own" (
@@ -74,7 +74,8 @@ test "a replay prints the same after other replays as in a process of its own" (
 ) {
   reports = samples.reports([first, second])
   found = run(reports)[1].found
-  expect replay(reports[1], found, sets) == sets.map(set => replay(reports[1], found, [set])[0])
+  expect replay(reports, found, sets)
+    == sets.map(set => reports.map(report => replay([report], found, [set])[0][0]))
 }
 
 test "one call stops replaying after about a megabyte, but always replays its first set" {
@@ -82,8 +83,15 @@ test "one call stops replaying after about a megabyte, but always replays its fi
   for (rows, count) in [(1, 9), (6_000, 4), (30_000, 1)] {
     reports = batch.parse("report a\n" + "row 1\n".repeat(rows))
     alone = run(reports)[0]
-    expect replay(reports[0], alone.found, sets) == List.filled(count, alone.text)
+    expect replay(reports, alone.found, sets).map(texts => texts.join("|"))
+      == List.filled(count, alone.text)
   }
+}
+
+test "a set that's replayed has every report, even after a megabyte" {
+  reports = batch.parse("report a\n" + "row 1\n".repeat(30_000) + "end\nreport b\ntotal")
+  alone = reports.map(report => print([report]))
+  expect replay(reports, run(reports)[0].found, [[], []]) == [alone]
 }
 
 test "a reset puts just its own global back, whichever report moved it, and prints nothing" {
@@ -106,8 +114,8 @@ test "each report that's printed after another's leftovers comes out as it does 
   third: Sample,
 ) {
   reports = samples.reports([first, second, third])
-  expect print_each_after(run(reports[..1])[0].left, reports[1..])
-    == reports[1..].map(later => run([reports[0], later])[1].text)
+  expect replay(reports[1..], run(reports[..1])[0].left, [Global.all])
+    == [reports[1..].map(later => run([reports[0], later])[1].text)]
 }
 
 test "new-page feeds out a page that has been begun, and leaves its group open" {

@@ -146,7 +146,7 @@ test "a C call that doesn't answer stops the command with exit code 4" with scen
     expect run_command("mend small") == unanswered
     OldWriter.run.answer_next(:malformed)
     expect run_command("mend small --edited") == unanswered
-    OldWriter.replay_each.answer_next(:malformed)
+    OldWriter.replay.answer_next(:malformed)
     expect run_command("mend small") == unanswered
   })
 }
