@@ -1,9 +1,11 @@
 // Finds the pages of a report that earlier reports changed, and the globals behind each one.
 //
-// A global that was left behind may do no harm, so this experiments: it prints the report again
-// with each set of them, smallest first, until the page comes out wrong in just the same way.
+// A global that was left behind may do no harm, so this experiments. It sets aside the leftovers
+// that can't affect the report, and prints the report again with sets of the others, smallest
+// first, until each changed page has come out wrong in just the same way.
 import ./batch { Report }
 import ./old_writer { Global, OldWriter, Trace }
+import ./replays { Replays, was_printed }
 
 // A page is none where the report didn't reach it.
 pub data Difference { number: Size, expected: Text?, actual: Text? }
@@ -70,28 +72,15 @@ spec fn has_page(text: Str, difference: Difference) -> Bool {
   split_pages(text).get(difference.number - 1) == difference.actual
 }
 
-// A replay with just these globals printed this text.
-spec fn was_printed(globals: [Global], text: Str) -> Bool {
-  any OldWriter.replay(_, _, sets) returned answer {
-    answer is :ok(by_set)
-      and any at, texts in by_set { sets.get(at) == globals and texts[0] == text }
-  }
-}
-
 // A replay with just these globals gave the changed page.
 spec fn is_enough(globals: [Global], difference: Difference) -> Bool {
-  any OldWriter.replay(_, _, sets) returned answer {
-    answer is :ok(by_set)
-      and any at, texts in by_set { sets.get(at) == globals and has_page(texts[0], difference) }
-  }
+  any text: Text { was_printed(globals, text) and has_page(text, difference) }
 }
 
 // A replay with just these globals gave some other page, or none.
 spec fn is_ruled_out(globals: [Global], difference: Difference) -> Bool {
-  any OldWriter.replay(_, _, sets) returned answer {
-    answer is :ok(by_set) and any at, texts in by_set {
-      sets.get(at) == globals and not has_page(texts[0], difference)
-    }
+  any text: Text {
+    was_printed(globals, text) and not has_page(text, difference)
   }
 }
 
@@ -99,6 +88,39 @@ spec fn has_fewest(page: ChangedPage, sets: [List<Global>]) -> Bool {
   is_enough(page.globals, page.difference) and every fewer in sets {
     if fewer.size < page.globals.size { is_ruled_out(fewer, page.difference) }
   }
+}
+
+// `text` is a replay with these globals. Removes and returns the changed pages that it has too.
+fn take_explained(
+  edit unexplained: List<Difference>,
+  globals: [Global],
+  text: Str,
+) -> List<ChangedPage> {
+  claim is_permutation(result.map(page => page.difference) + unexplained, old unexplained)
+  claim every page in result { page.globals == globals and has_page(text, page.difference) }
+  claim every each in unexplained { not has_page(text, each) }
+
+  pages = split_pages(text)
+  var explained = List<ChangedPage>()
+  for done, difference in unexplained.take() {
+    invariant is_permutation(
+      explained.map(page => page.difference) + unexplained,
+      (old unexplained)[..done],
+    )
+    invariant every page in explained {
+      page.globals == globals and has_page(text, page.difference)
+    }
+
+    invariant every each in unexplained { not has_page(text, each) }
+
+    if pages.get(difference.number - 1) == difference.actual {
+      explained.push(ChangedPage { difference, globals })
+    } else {
+      unexplained.push(difference)
+    }
+  }
+
+  explained
 }
 
 // Compares what the old writer printed for a report in a batch with what it prints for it alone.
@@ -125,53 +147,28 @@ pub fn find(report: Report, alone: Trace, in_batch: Trace) -> List<ChangedPage> 
   }
 
   sets = candidates(report, alone, in_batch)
+  var replays = Replays(report, in_batch.found, sets)
   var unexplained = differences(alone.text, in_batch.text), changed = List<ChangedPage>()
   spec wanted = unexplained
-
-  // The latest C call's texts, which are for the sets from `first` on.
-  var first = 0, texts = List<Text>()
   for tried, globals in sets {
+    invariant replays.has_given(tried)
     invariant is_permutation(changed.map(page => page.difference) + unexplained, wanted)
     invariant every page in changed { has_fewest(page, sets) }
     invariant every each in unexplained {
       every at in 0..tried { is_ruled_out(sets[at], each) }
     }
 
-    invariant 0 <= first <= tried <= first + texts.size <= sets.size
-    invariant every at in 0..texts.size { was_printed(sets[first + at], texts[at]) }
-
     if unexplained.is_empty() { break }
 
-    if tried == first + texts.size {
-      first = tried
-      texts = old_writer.replay([report], in_batch.found, sets[first..]).flat_map(each => each)
-    }
-
-    text = texts[tried - first]
+    text = replays.next()
     prove was_printed(globals, text)
-    replayed = split_pages(text)
-    spec waiting = unexplained
-    for done, difference in replace(edit unexplained, []) {
-      invariant is_permutation(
-        changed.map(page => page.difference) + unexplained + waiting[done..],
-        wanted,
-      )
-      invariant every page in changed { has_fewest(page, sets) }
-      invariant every each in unexplained {
-        every at in 0..tried + 1 { is_ruled_out(sets[at], each) }
-      }
-
-      if replayed.get(difference.number - 1) == difference.actual {
-        prove is_enough(globals, difference)
-        changed.push(ChangedPage { difference, globals })
-      } else {
-        prove is_ruled_out(globals, difference)
-        unexplained.push(difference)
-      }
-    }
+    changed += take_explained(edit unexplained, globals, text)
   }
 
-  if not unexplained.is_empty() { panic("the old writer has state that Global doesn't list") }
+  if not unexplained.is_empty() {
+    panic("no set of leftovers gives a changed page: Global lacks one, or can_affect left it out")
+  }
+
   changed.sort_by(page => page.difference.number)
   changed
 }
