@@ -1,4 +1,8 @@
 // Follows a global's value back to the earlier calls that made it.
+//
+// The plain rule, in `behind_value`, blames the calls that set or moved the value since it was last
+// cleared. A reset is one more call that clears it. The group's sum has a second rule, in
+// `open_groups`, which also blames a group that was left open for later rows to fall into.
 import ./batch { Call, Report, Step }
 import ./old_writer { Counters, Global, Trace }
 
@@ -8,7 +12,21 @@ pub data Source { report: Text, steps: List<Step> }
 // A call that replaces or clears a value hides everything that came before it.
 type Effect = leaves | adds | replaces | clears
 
+// A reset clears its own global, and the other calls clear what legacy/writer.h says they do.
+fn clears(global: Global, call: Call) -> Bool {
+  match call {
+    :reset(reset) => global == reset
+    :subtotal => global is :group_sum | :heading
+    :total => global is :running_sum | :heading
+    :new_page | :eject => global is :line
+    :end => global is :line | :page
+    else => false
+  }
+}
+
 fn effect(global: Global, call: Call, before: Counters, after: Counters) -> Effect {
+  if clears(global, call) { return :clears }
+
   match global {
     :page_length if call is :set_page_length(_) => :replaces
     :label_width if call is :set_label_width(_) => :replaces
@@ -18,28 +36,49 @@ fn effect(global: Global, call: Call, before: Counters, after: Counters) -> Effe
     :line if after.page != before.page => :replaces
     :line if after.line != before.line => :adds
     :page if after.page != before.page => :adds
-    :group_sum if call is :subtotal => :clears
     :group_sum if after.group_sum != before.group_sum => :adds
-    :running_sum if call is :total => :clears
     :running_sum if after.running_sum != before.running_sum => :adds
     else => :leaves
   }
 }
 
-data Contribution { steps: List<Step> = [], starts_afresh: Bool = false }
+// What one report put into a global's value. `position` is its place in the order that was run, and
+// `steps` are places in the report.
+data Contribution { position: Size, steps: List<Size> = [], starts_afresh: Bool = false }
 
-fn contribution(global: Global, report: Report, run: Trace) -> Contribution {
-  var found = Contribution {}, before = run.found.counters
+fn contribution(global: Global, position: Size, report: Report, run: Trace) -> Contribution {
+  var found = Contribution { position }, before = run.found.counters
   for at, step in report.steps {
     after = run.after_each_call[at]
     match effect(global, step.call, before, after) {
       :leaves => {}
-      :adds => found.steps.push(step)
-      :replaces => found = Contribution { steps: [step], starts_afresh: true }
-      :clears => found = Contribution { starts_afresh: true }
+      :adds => found.steps.push(at)
+      :replaces => found = Contribution { position, steps: [at], starts_afresh: true }
+      :clears => found = Contribution { position, starts_afresh: true }
     }
 
     before = after
+  }
+
+  found
+}
+
+// Returns the contributions that make up the value that these reports left, latest first.
+fn behind_value(global: Global, reports: [Report], runs: [Trace]) -> List<Contribution> {
+  var found = List<Contribution>()
+  for position, run in reverse runs {
+    // A value that's back where it started owes nothing to the calls before.
+    left = run.left.value(global)
+    if left == runs[0].found.value(global) { break }
+
+    own = contribution(global, position, reports[position], run)
+    if own.starts_afresh {
+      found.push(own)
+      break
+    }
+
+    // Amounts that cancel out only pass a value on.
+    if left != run.found.value(global) { found.push(own) }
   }
 
   found
@@ -53,37 +92,33 @@ fn adds_to_earlier_group(report: Report, run: Trace) -> Bool {
     and after.group_sum != run.found.counters.group_sum
 }
 
+// Returns the `group` calls that let later reports' rows into the group's sum. `rows` are the
+// contributions to that sum, latest first.
+fn open_groups(rows: [Contribution], reports: [Report], runs: [Trace]) -> List<Contribution> {
+  var groups = List<Contribution>()
+  for added in rows {
+    at = added.position
+    if added.starts_afresh or not adds_to_earlier_group(reports[at], runs[at]) { continue }
+
+    // A group can stay open through several reports, and is blamed once.
+    if groups.last() is some(group) and group.position < at { continue }
+    groups += behind_value(:heading, reports[..at], runs[..at])
+  }
+
+  groups
+}
+
 // Returns where the value that these reports left came from, earliest first. `runs` has a trace
 // for each of them, from the start of the batch.
 pub fn find(global: Global, reports: [Report], runs: [Trace]) -> List<Source> {
-  var sources = List<Source>(), seeks_value = true, seeks_open_group = false
-  for at, run in reverse runs {
-    // Resets come last in their report, so this also stops the search at one.
-    left = run.left.value(global)
-    if left == runs[0].found.value(global) { seeks_value = false }
-    if not (seeks_value or seeks_open_group) { break }
+  var blamed = behind_value(global, reports, runs)
+  if global is :group_sum { blamed += open_groups(blamed, reports, runs) }
 
-    report = reports[at]
-    var steps = List<Step>()
-    if seeks_open_group {
-      steps = contribution(:heading, report, run).steps
-      seeks_open_group = steps.is_empty()
-    }
-
-    if seeks_value {
-      own = contribution(global, report, run)
-      if own.starts_afresh {
-        steps += own.steps
-        seeks_value = false
-      } else if left != run.found.value(global) {  // Amounts that cancel out only pass a value on.
-        steps += own.steps
-        if global is :group_sum and adds_to_earlier_group(report, run) { seeks_open_group = true }
-      }
-    }
-
-    steps.sort_by(step => step.line_number)
-    if not steps.is_empty() { sources.push(Source { report: report.name, steps }) }
-  }
-
-  sources.reversed()
+  // A report may be blamed under both rules.
+  blamed.sort_by(each => each.position)
+  blamed.chunks_by(each => each.position).map(parts => {
+    report = reports[parts[0].position]
+    steps = parts.flat_map(part => part.steps).sorted().map(at => report.steps[at])
+    Source { report: report.name, steps }
+  })
 }

@@ -132,6 +132,29 @@ test "no culprit is missing, however three reports open, fill and close their gr
   expect_no_culprit_is_missing(batch.parse(text))
 }
 
+// Names the globals that this call clears, under calls that have moved all nine.
+fn cleared_by(call: Str) -> Text {
+  settings = "page-length 9; label-width 7; amount-width 8; negatives brackets"
+  reports = samples.parse("report a; {settings}; group G; row 1; {call}")
+  run = old_writer.run(reports)[0]
+  cleared = Global.all.filter(global => contribution(global, 0, reports[0], run).steps.is_empty())
+  expect cleared == Global.all.filter(global => run.left.value(global) == run.found.value(global))
+  cleared.map(global => global.name).join(" ")
+}
+
+test cleared_by {
+  "row 1"                => ""
+  "reset rw_page_length" => "page_length"
+  "reset rw_heading"     => "heading"
+  "reset rw_group_sum"   => "group_sum"
+  "reset rw_running_sum" => "running_sum"
+  "subtotal"             => "heading group_sum"
+  "total"                => "heading running_sum"
+  "new-page"             => "line"
+  "eject"                => "line"
+  "end"                  => "line page"
+}
+
 test "a reset hides the calls above it, for its own global only" {
   sums = "report a; group G; row 5; report b; row 7; reset rw_running_sum; report c; row 2"
   expect behind(:running_sum, sums) == "c[8]"
