@@ -9,7 +9,6 @@ pub type PageLength = Int where it >= 6
 pub type Resettable = Global where it is not :line | :page
 
 pub type Call =
-  | begin(title: Label)
   | set_page_length(PageLength)
   | set_label_width(Width)
   | set_amount_width(Width)
@@ -24,7 +23,9 @@ pub type Call =
   | reset(Resettable)
 
 pub data Step { line_number: Size, call: Call }
-pub data Report { name: Text, title: Label, steps: List<Step> }
+
+// `line_number` is that of the `report` line, and the steps are the lines under it.
+pub data Report { name: Text, title: Label, line_number: Size, steps: List<Step> }
 
 pub table Problem | message: Str {
   unprintable     | "the line has a tab or another control character"
@@ -112,7 +113,7 @@ fn parse_call(word: Str, rest: Str) -> Call {
 type Part = settings | body | total | ending | resets
 
 table part_of(call: Call) -> Part {
-  :begin(_) or :set_page_length(_) or :set_negatives(_) => :settings
+  :set_page_length(_) or :set_negatives(_)    => :settings
   :set_label_width(_) or :set_amount_width(_) => :settings
   :group(_) or :row(_, _) or :subtotal        => :body
   :new_page                                   => :body
@@ -173,7 +174,7 @@ fn Parser.begin_report(edit self, line_number: Size, text: Str) {
 
   title = parse_label(if rest.is_empty() { name } else { rest })
   @names.add(name)
-  @reports.push(Report { name, title, steps: [Step { line_number, call: :begin(title) }] })
+  @reports.push(Report { name, title, line_number, steps: [] })
   @part = :settings
   @is_in_group = false
 }

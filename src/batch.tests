@@ -21,9 +21,8 @@ const sample = """
 
 test "every kind of line is read as its call" {
   [rent, slip] = parse(sample) else panic("the sample has two reports")
-  expect rent.name == "rent" and rent.title == "Rent roll"
+  expect rent.name == "rent" and rent.title == "Rent roll" and rent.line_number == 2
   expect rent.steps.map(step => step.call) == [
-    :begin("Rent roll"),
     :set_page_length(12),
     :set_label_width(20),
     :set_amount_width(9),
@@ -34,9 +33,9 @@ test "every kind of line is read as its call" {
     :total,
     :end,
   ]
-  expect rent.steps.map(step => step.line_number) == [2, 3, 4, 5, 6, 8, 9, 10, 11, 12]
-  expect slip.steps.map(step => step.call)
-    == [:begin("slip"), :row("", 3), :eject, :reset(:running_sum)]
+  expect rent.steps.map(step => step.line_number) == [3, 4, 5, 6, 8, 9, 10, 11, 12]
+  expect slip.title == "slip"
+  expect slip.steps.map(step => step.call) == [:row("", 3), :eject, :reset(:running_sum)]
 }
 
 // Returns the line that's refused, and why.
@@ -78,7 +77,6 @@ test refusal {
 
 fn source_of(call: Call) -> Text {
   match call {
-    :begin(title) => "report a {title}"
     :set_page_length(length) => "page-length {length}"
     :set_label_width(width) => "label-width {width}"
     :set_amount_width(width) => "amount-width {width}"
@@ -112,7 +110,6 @@ test "a report that's written out reads back as the same calls, each on its own 
   resets: List<Resettable>,
 ) {
   var calls: List<Call> = [
-    :begin(label_from(title)),
     :set_page_length(settings.0),
     :set_label_width(settings.1),
     :set_amount_width(settings.2),
@@ -127,15 +124,16 @@ test "a report that's written out reads back as the same calls, each on its own 
 
   calls += [:total, :end]
   for global in resets { calls.push(:reset(global)) }
-  [report] = parse(calls.map(source_of).join("\n")) else panic("there's one report")
-  expect report.title == label_from(title)
+  text = "report a {label_from(title)}\n" + calls.map(source_of).join("\n")
+  [report] = parse(text) else panic("there's one report")
+  expect report.title == label_from(title) and report.line_number == 1
   expect report.steps
-    == List.filled_by(calls.size, at => Step { line_number: at + 1, call: calls[at] })
+    == List.filled_by(calls.size, at => Step { line_number: at + 2, call: calls[at] })
 }
 
 test "an amount may have a plus sign, a bare point or spare zeros" {
   amount = each("10", "+10", "10.", "10.0", "010.00")
-  expect parse("report a\nrow {amount}")[0].steps[1].call == :row("", 10)
+  expect parse("report a\nrow {amount}")[0].steps[0].call == :row("", 10)
 }
 
 // Reads a word as README.md says that an amount is spelled, a character at a time.
@@ -162,7 +160,7 @@ fn cents_spelled_by(word: Str) -> i128? {
 fn is_read_as_spelled(word: Str) -> Bool {
   text = "report a\nrow {word} 5 x"
   cents = cents_spelled_by(word) else return refusal(text) == (2, :bad_amount)
-  parse(text)[0].steps[1].call == :row("5 x", Money.units(Int(cents)))
+  parse(text)[0].steps[0].call == :row("5 x", Money.units(Int(cents)))
 }
 
 test "every short word is read at just the value that it spells, or refused if it's no amount" {

@@ -143,7 +143,7 @@ pub fn find(report: Report, alone: Trace, in_batch: Trace) -> List<ChangedPage> 
 
   // Each replay is of this report, with the values that it found in the batch.
   claim before OldWriter.replay(reports, found, _) {
-    reports == [report.steps.map(step => step.call)] and found == in_batch.found
+    reports == [report] and found == in_batch.found
   }
 
   sets = candidates(report, alone, in_batch)

@@ -1,7 +1,7 @@
 // A crash in the C code is a panic of the call. This provider stands in front of the C code, and
 // turns that into a call with no answer. A panic anywhere else is still a panic.
 import tasks
-import ./batch { Call }
+import ./batch { Report }
 import ./columns { Columns, Line, Style }
 import ./old_writer { Global, Globals, OldWriter }
 
@@ -14,13 +14,13 @@ pub Contained is Columns {
 }
 
 pub Contained is OldWriter {
-  fn run(self, reports: [List<Call>]) -> OldWriter.run {
+  fn run(self, reports: [Report]) -> OldWriter.run {
     tasks.isolated(() => OldWriter.run(reports)) catch _ { :malformed }
   }
 
   fn replay(
     self,
-    reports: [List<Call>],
+    reports: [Report],
     found: Globals,
     sets: [List<Global>],
     all: [Global],

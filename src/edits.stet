@@ -9,7 +9,7 @@ pub data Edit { line_number: Size, change: Change }
 // No call may come under a reset, so a new `end` goes above the report's resets.
 fn end_edit(report: Report) -> Edit {
   last = report.steps.last_where(step => step.call is not :reset(_))
-    else panic("a report's first call is its `report` line")
+    else return Edit { line_number: report.line_number, change: :add_end }
   Edit {
     line_number: last.line_number,
     change: if last.call is :eject { :eject_to_end } else { :add_end },
@@ -30,6 +30,15 @@ spec fn fits_at(planned: Edit, steps: [Step], at: Int) -> Bool {
   }
 }
 
+// With no step to follow, an edit goes right under the `report` line.
+spec fn fits_at_top(planned: Edit, report: Report) -> Bool {
+  planned.line_number == report.line_number and match planned.change {
+    :eject_to_end => false
+    :add_end => every step in report.steps { step.call is :reset(_) }
+    :add_reset(_) => report.steps.is_empty()
+  }
+}
+
 // `leftovers` are the globals that the report leaves behind when it's printed alone.
 pub fn for_report(report: Report, leftovers: [Global]) -> List<Edit> {
   // Each leftover has an edit that clears it, and no edit is for anything else.
@@ -44,15 +53,16 @@ pub fn for_report(report: Report, leftovers: [Global]) -> List<Edit> {
   // Only the first edit can give an `end`, so it never goes under an added reset.
   claim every at in 1..result.size { result[at].change is :add_reset(_) }
   claim every planned in result {
-    any at in 0..report.steps.size { fits_at(planned, report.steps, at) }
+    fits_at_top(planned, report)
+      or any at in 0..report.steps.size { fits_at(planned, report.steps, at) }
   }
 
-  last = report.steps.last() else panic("a report's first call is its `report` line")
+  last_line = report.steps.last()?.line_number else report.line_number
   var edits = List<Edit>()
   if leftovers.has(:line) or leftovers.has(:page) { edits.push(end_edit(report)) }
   for global in leftovers {
     resettable = Resettable.of(global) else continue
-    edits.push(Edit { line_number: last.line_number, change: :add_reset(resettable) })
+    edits.push(Edit { line_number: last_line, change: :add_reset(resettable) })
   }
 
   edits

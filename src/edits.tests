@@ -33,6 +33,15 @@ test "an end goes after a new-page, and never in its place" {
   expect described("report a; row 0; new-page; eject") == "line 4: change eject to end"
 }
 
+test "a report with no call to follow gets its edits under its own line" {
+  [empty, only_resets] =
+    samples.parse("#; report a; report b; reset rw_negatives") else panic("there are two reports")
+  expect for_report(empty, [:heading, :line])
+    == [edit_at(2, :add_end), edit_at(2, :add_reset(:heading))]
+  expect for_report(only_resets, [:heading, :line])
+    == [edit_at(3, :add_end), edit_at(4, :add_reset(:heading))]
+}
+
 test "resets go after the last call, in one order whatever order the calls had" {
   settings = "negatives brackets; amount-width 8; label-width 7; page-length 9"
   expect described("report a; {settings}; group G; row 1; # note")

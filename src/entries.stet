@@ -207,7 +207,7 @@ pub fn of_steps(steps: [Step]) -> List<Entry> uses nothing {
         entries.push(Entry { place, line: :total(total), starts_page: breaks.take_any() })
       }
       :new_page => breaks.above_next = true
-      :begin(_) | :set_page_length(_) | :set_label_width(_) | :set_amount_width(_) => {}
+      :set_page_length(_) | :set_label_width(_) | :set_amount_width(_) => {}
       :set_negatives(_) | :eject | :end | :reset(_) => {}
     }
   }

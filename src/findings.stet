@@ -5,7 +5,6 @@ import ./old_writer { Global }
 import ./sources { Source }
 
 table c_function(call: Call) -> Str {
-  :begin(_)            => "rw_begin"
   :set_page_length(_)  => "rw_set_page_length"
   :set_label_width(_)  => "rw_set_label_width"
   :set_amount_width(_) => "rw_set_amount_width"

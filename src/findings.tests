@@ -18,7 +18,7 @@ test "the first line that differs is quoted" {
 
 test "a cause names each call by its C function and its line in the batch" {
   steps = batch.parse("report rent\nrow 1\ngroup G\nrow 2\nrow 3")[0].steps
-  expect cause(:line, "6", [Source { report: "rent", steps: steps[1..] }])
+  expect cause(:line, "6", [Source { report: "rent", steps }])
     == "    rw_line = 6\n      left by rent: rw_row at lines 2, 4-5; rw_group at line 3\n"
 }
 

@@ -88,12 +88,11 @@ test "each report is replayed at most once for each different set of values that
   reports = samples.reports(is_second_kind.map(is_second => kinds[if is_second { 1 } else { 0 }]))
   _ = Mending(reports).list()
 
-  // A report's first call has its name.
   var replayed = List<(List<Text>, Text)>()
   for call in OldWriter.replay.calls {
     expect call.args.sets == [Global.all]
     values = Global.all.map(global => call.args.found.value(global))
-    for calls in call.args.reports { replayed.push((values, "{calls[0]}")) }
+    for report in call.args.reports { replayed.push((values, report.name)) }
   }
 
   expect Set.of(replayed).size == replayed.size
@@ -173,7 +172,7 @@ test "without any one of its edits, a report still leaves a global behind" (file
   given = batch.parse(text)
   needed = edits_in(text)
   for at, left_out in needed {
-    position = given.find_last_where(each => each.steps[0].line_number <= left_out.line_number)
+    position = given.find_last_where(each => each.line_number <= left_out.line_number)
       else panic("an edit is in a report")
     reports = batch.parse(edits.apply(text, needed[..at] + needed[at + 1..]))
     alone = old_writer.run([reports[position]])[0]

@@ -52,7 +52,7 @@ fn settings_of(report: Report) -> Settings {
       :set_label_width(width) => settings.style.label_width = width
       :set_amount_width(width) => settings.style.amount_width = width
       :set_negatives(negatives) => settings.style.negatives = negatives
-      :begin(_) | :group(_) | :row(_, _) | :subtotal | :new_page | :total => {}
+      :group(_) | :row(_, _) | :subtotal | :new_page | :total => {}
       :eject | :end | :reset(_) => {}
     }
   }

@@ -32,7 +32,6 @@ static void restore(Global global, Globals found) {
 // `start` has the globals as the old source sets them, read before anything else ran.
 static void make_call(Call call, const Globals *start) {
   switch (call.kind) {
-    case Call_begin: rw_begin(call.begin.data); break;
     case Call_set_page_length: rw_set_page_length(call.set_page_length); break;
     case Call_set_label_width: rw_set_label_width((int)call.set_label_width); break;
     case Call_set_amount_width: rw_set_amount_width((int)call.set_amount_width); break;
@@ -72,12 +71,13 @@ static Globals read_globals(void) {
   return globals;
 }
 
-static Trace run_report(CallList calls, const Globals *start) {
+static Trace run_report(Report report, const Globals *start) {
   Trace trace = {.found = read_globals()};
   Capture capture;
   rw_out = begin_capture(&capture);
-  for (size_t at = 0; at < calls.size; at++) {
-    make_call(calls.data[at], start);
+  rw_begin(report.title.data);
+  for (size_t at = 0; at < report.steps.size; at++) {
+    make_call(report.steps.data[at].call, start);
     stet_push(&trace.after_each_call, read_counters());
   }
   trace.text = end_capture(&capture);
@@ -85,7 +85,7 @@ static Trace run_report(CallList calls, const Globals *start) {
   return trace;
 }
 
-static TraceList old_writer_run(CallListList reports) {
+static TraceList old_writer_run(ReportList reports) {
   Globals start = read_globals();
   TraceList traces = {0};
   for (size_t at = 0; at < reports.size; at++) {
@@ -98,10 +98,11 @@ static void restore_each(GlobalList globals, Globals values) {
   for (size_t at = 0; at < globals.size; at++) restore(globals.data[at], values);
 }
 
-static Text print_report(CallList calls, const Globals *start) {
+static Text print_report(Report report, const Globals *start) {
   Capture capture;
   rw_out = begin_capture(&capture);
-  for (size_t at = 0; at < calls.size; at++) make_call(calls.data[at], start);
+  rw_begin(report.title.data);
+  for (size_t at = 0; at < report.steps.size; at++) make_call(report.steps.data[at].call, start);
   return end_capture(&capture);
 }
 
@@ -109,7 +110,7 @@ static Text print_report(CallList calls, const Globals *start) {
 // so little memory is held, and little is wasted if the caller needs only the first set.
 #define WORK_PER_PROCESS (1 << 20)
 
-static TextListList old_writer_replay(CallListList reports, Globals found, GlobalListList sets,
+static TextListList old_writer_replay(ReportList reports, Globals found, GlobalListList sets,
                                       GlobalList all) {
   Globals start = read_globals();
   TextListList by_set = {0};
@@ -121,7 +122,7 @@ static TextListList old_writer_replay(CallListList reports, Globals found, Globa
       restore_each(sets.data[set], found);
       Text text = print_report(reports.data[at], &start);
       stet_push(&texts, text);
-      work += text.size + reports.data[at].size;
+      work += text.size + reports.data[at].steps.size;
     }
     stet_push(&by_set, texts);
   }

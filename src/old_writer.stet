@@ -2,7 +2,7 @@
 //
 // package.stet gives each call a new process, so every run begins with the globals as the C source
 // sets them. Only the replays that share a call rely on Global to list them all.
-import ./batch { Call, PageLength, Report }
+import ./batch { PageLength, Report }
 import ./columns { Label, Money, Negatives, Width }
 
 // The globals that can outlive a report. In C, each name begins with rw_.
@@ -52,13 +52,13 @@ pub fn Globals.differences(self, other: Globals) -> List<Global> {
 pub data Trace { text: Text, found: Globals, after_each_call: List<Counters>, left: Globals }
 
 pub port OldWriter {
-  run(reports: [List<Call>]) within forever -> List<Trace>
+  run(reports: [Report]) within forever -> List<Trace>
 
   // Prints every report once for each set, in one process, and gives a list of texts for each set.
   // Before each report, it puts `all` the globals back to their starting values, and then gives
   // those in the set their values in `found`. It leaves out the remaining sets once it has printed
   // about a megabyte.
-  replay(reports: [List<Call>], found: Globals, sets: [List<Global>], all: [Global]) within forever
+  replay(reports: [Report], found: Globals, sets: [List<Global>], all: [Global]) within forever
     -> List<List<Text>>
     require all == Global.all  // The C code has no list of them.
     guarded claim if result is :ok(by_set) {
@@ -67,11 +67,9 @@ pub port OldWriter {
     }
 }
 
-fn calls_of(report: Report) -> List<Call> { report.steps.map(step => step.call) }
-
 // Runs the reports one after another, with one set of globals.
 pub fn run(reports: [Report]) -> List<Trace> {
-  :ok(traces) = OldWriter.run(reports.map(calls_of)) else fail NoAnswer {}
+  :ok(traces) = OldWriter.run(reports) else fail NoAnswer {}
   traces
 }
 
@@ -80,7 +78,6 @@ pub fn print(reports: [Report]) -> Text { run(reports).map(each => each.text).jo
 // Prints each report as if earlier ones had left only one set of globals behind. It does so for the
 // first set, and for as many of the next as fit in the same C call.
 pub fn replay(reports: [Report], found: Globals, sets: [List<Global>]) -> List<List<Text>> {
-  :ok(by_set) = OldWriter.replay(reports.map(calls_of), found, sets, Global.all)
-    else fail NoAnswer {}
+  :ok(by_set) = OldWriter.replay(reports, found, sets, Global.all) else fail NoAnswer {}
   by_set
 }

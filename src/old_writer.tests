@@ -52,7 +52,7 @@ test "a trace has what each report found and left" {
     == "60 32 14 minus none 0 0 0.00 0.00"
   expect Global.all.map(global => first.left.value(global)).join(" ")
     == "9 7 8 brackets \"G\" 5 1 2.50 3.50"
-  expect first.after_each_call.map(counters => counters.line) == [0, 0, 0, 0, 0, 3, 4, 5]
+  expect first.after_each_call.map(counters => counters.line) == [0, 0, 0, 0, 3, 4, 5]
   expect second.found == first.left
 }
 

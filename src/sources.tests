@@ -81,7 +81,7 @@ test "the calls that are named account for the whole value" (
           == last_page.lines().count(line => not by_writer.any(word => line.contains(word)))
       }
       :page_length | :label_width | :amount_width | :negatives | :heading => {
-        just_those = Report { name: "a", title: "a", steps: [reports[0].steps[0]] + steps }
+        just_those = Report { ..reports[0], steps }
         expect old_writer.run([just_those])[0].left.value(global) == left.value(global)
       }
     }
