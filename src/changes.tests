@@ -3,7 +3,7 @@ import ./samples { Sample }
 
 fn changes_in_last(reports: [Report]) -> List<ChangedPage> {
   last = reports.size - 1
-  find(reports[last], old_writer.run(reports[last..])[0], old_writer.run(reports)[last])
+  find(reports[last], old_writer.run_alone(reports[last]), old_writer.run(reports)[last])
 }
 
 // Returns each changed page's number, and the globals behind it.

@@ -41,7 +41,7 @@ pub type Comparison {
 
 pub fn Comparison.new(reports: [Report]) -> Comparison {
   alone = reports.map(report => {
-    Alone { old_run: old_writer.run([report])[0], new_text: new_writer.print(report) }
+    Alone { old_run: old_writer.run_alone(report), new_text: new_writer.print(report) }
   })
 
   Comparison { reports, alone }

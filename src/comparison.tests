@@ -68,7 +68,7 @@ test "an order lists just the pages that changed, and blames just their sources"
   runs = old_writer.run(reports)
   var page_count = 0, blamed = Set<Text>()
   for at, report in reports {
-    alone = old_writer.run([report])[0]
+    alone = old_writer.run_alone(report)
     numbers = differing_pages(alone.text, runs[at].text)
     expect listed_pages(text, report.name) == numbers
     page_count += numbers.size

@@ -3,7 +3,7 @@ import ./samples
 // Describes the edits for one report, whose lines end with `;`.
 fn described(lines: Str) -> Text {
   [report] = samples.parse(lines) else panic("there's one report")
-  alone = old_writer.run([report])[0]
+  alone = old_writer.run_alone(report)
   edits = for_report(report, alone.left.differences(alone.found))
   edits.map(each => each.description()).join("; ")
 }

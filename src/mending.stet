@@ -10,7 +10,7 @@ data Mend { position: Size, edits: List<Edit> }
 pub type Mending { reports: [Report], alone: List<Trace>, mends: List<Mend> }
 
 pub fn Mending.new(reports: [Report]) -> Mending {
-  alone = reports.map(report => old_writer.run([report])[0])
+  alone = reports.map(old_writer.run_alone)
   var mends = List<Mend>()
   for position, run in alone {
     needed = edits.for_report(reports[position], run.left.differences(run.found))

@@ -43,7 +43,7 @@ fn expect_list_agrees_with_compare(reports: [Report]) {
   untried = Comparison(reports)
   var expected = List<(Int, Text)>()
   for earlier, report in reports {
-    alone = old_writer.run([report])[0]
+    alone = old_writer.run_alone(report)
     if alone.left == alone.found { continue }
 
     var spoiled = List<Text>()
@@ -175,7 +175,7 @@ test "without any one of its edits, a report still leaves a global behind" (file
     position = given.find_last_where(each => each.line_number <= left_out.line_number)
       else panic("an edit is in a report")
     reports = batch.parse(edits.apply(text, needed[..at] + needed[at + 1..]))
-    alone = old_writer.run([reports[position]])[0]
+    alone = old_writer.run_alone(reports[position])
     expect alone.left != alone.found
   }
 }

@@ -73,6 +73,9 @@ pub fn run(reports: [Report]) -> List<Trace> {
   traces
 }
 
+// Runs a report with nothing before it.
+pub fn run_alone(report: Report) -> Trace { run([report])[0] }
+
 pub fn print(reports: [Report]) -> Text { run(reports).map(each => each.text).join("") }
 
 // Prints each report as if earlier ones had left only one set of globals behind. It does so for the

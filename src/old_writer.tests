@@ -82,7 +82,7 @@ test "one call stops replaying after about a megabyte, but always replays its fi
   sets = List.filled(9, List<Global>())
   for (rows, count) in [(1, 9), (6_000, 4), (30_000, 1)] {
     reports = batch.parse("report a\n" + "row 1\n".repeat(rows))
-    alone = run(reports)[0]
+    alone = run_alone(reports[0])
     expect replay(reports, alone.found, sets).map(texts => texts.join("|"))
       == List.filled(count, alone.text)
   }
@@ -91,7 +91,7 @@ test "one call stops replaying after about a megabyte, but always replays its fi
 test "a set that's replayed has every report, even after a megabyte" {
   reports = batch.parse("report a\n" + "row 1\n".repeat(30_000) + "end\nreport b\ntotal")
   alone = reports.map(report => print([report]))
-  expect replay(reports, run(reports)[0].found, [[], []]) == [alone]
+  expect replay(reports, run_alone(reports[0]).found, [[], []]) == [alone]
 }
 
 test "a reset puts just its own global back, whichever report moved it, and prints nothing" {
@@ -100,7 +100,7 @@ test "a reset puts just its own global back, whichever report moved it, and prin
   reset = each(Global.all)
   if reset is :line | :page { return }
 
-  plain = run(batch.parse(untidy))[0]
+  plain = run_alone(batch.parse(untidy)[0])
   reports = batch.parse("{untidy}reset rw_{reset.name}")
   left = run(reports)[reports.size - 1].left
   expect print(reports) == plain.text
@@ -114,7 +114,7 @@ test "each report that's printed after another's leftovers comes out as it does 
   third: Sample,
 ) {
   reports = samples.reports([first, second, third])
-  expect replay(reports[1..], run(reports[..1])[0].left, [Global.all])
+  expect replay(reports[1..], run_alone(reports[0]).left, [Global.all])
     == [reports[1..].map(later => run([reports[0], later])[1].text)]
 }
 

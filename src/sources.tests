@@ -82,7 +82,7 @@ test "the calls that are named account for the whole value" (
       }
       :page_length | :label_width | :amount_width | :negatives | :heading => {
         just_those = Report { ..reports[0], steps }
-        expect old_writer.run([just_those])[0].left.value(global) == left.value(global)
+        expect old_writer.run_alone(just_those).left.value(global) == left.value(global)
       }
     }
   }
@@ -136,7 +136,7 @@ test "no culprit is missing, however three reports open, fill and close their gr
 fn cleared_by(call: Str) -> Text {
   settings = "page-length 9; label-width 7; amount-width 8; negatives brackets"
   reports = samples.parse("report a; {settings}; group G; row 1; {call}")
-  run = old_writer.run(reports)[0]
+  run = old_writer.run_alone(reports[0])
   cleared = Global.all.filter(global => contribution(global, 0, reports[0], run).steps.is_empty())
   expect cleared == Global.all.filter(global => run.left.value(global) == run.found.value(global))
   cleared.map(global => global.name).join(" ")
