@@ -76,8 +76,7 @@ fn parse_amount(text: Str) -> Money {
 }
 
 fn parse_global(text: Str) -> Resettable {
-  name = text.strip_prefix("rw_") else fail Problem.bad_global
-  global = Global.from_name(name) else fail Problem.bad_global
+  global = Global.all.first_where(each => each.c_name == text) else fail Problem.bad_global
   Resettable.of(global) else fail Problem.bad_global
 }
 

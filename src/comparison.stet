@@ -115,7 +115,7 @@ pub fn Comparison.summary(self) -> Text {
   var text = ""
   for entry in @spoiled.entry_list().sorted_by(each => each.key) {
     (later, earlier) = entry.key
-    names = Global.all.filter(global => entry.value.has(global)).map(global => "rw_{global.name}")
+    names = Global.all.filter(global => entry.value.has(global)).map(global => global.c_name)
     text.add("{later} is spoiled by {earlier}, through {names.join(", ")}\n")
   }
 

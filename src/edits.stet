@@ -68,22 +68,28 @@ pub fn for_report(report: Report, leftovers: [Global]) -> List<Edit> {
   edits
 }
 
-pub fn Edit.description(self) -> Text {
-  match @change {
-    :eject_to_end => "line {@line_number}: change eject to end"
-    :add_end => "after line {@line_number}: add end"
-    :add_reset(global) => "after line {@line_number}: add reset rw_{global.name}"
+// Returns none for the one change that adds no line, which turns an `eject` into an `end`.
+fn Change.added_line(self) -> Text? {
+  match self {
+    :eject_to_end => none
+    :add_end => "end"
+    :add_reset(global) => "reset {global.c_name}"
   }
+}
+
+pub fn Edit.description(self) -> Text {
+  added = @change.added_line() else return "line {@line_number}: change eject to end"
+  "after line {@line_number}: add {added}"
 }
 
 // Returns the line with its changes made, and any new lines under it. `line` has its own ending.
 fn edited_line(line: Str, changes: [Change], ending: Str) -> Text {
   var text = copy line
   for change in changes {
-    match change {
-      :eject_to_end => text = text.replace("eject", "end")
-      :add_end => text = with_line_added(text, "end", ending)
-      :add_reset(global) => text = with_line_added(text, "reset rw_{global.name}", ending)
+    text = if change.added_line() is some(added) {
+      with_line_added(text, added, ending)
+    } else {
+      text.replace("eject", "end")
     }
   }
 

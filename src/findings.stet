@@ -57,7 +57,7 @@ pub fn pages(
 }
 
 pub fn cause(global: Global, value: Str, origins: [Source]) -> Text {
-  var text = "    rw_{global.name} = {value}\n"
+  var text = "    {global.c_name} = {value}\n"
   for source in origins {
     calls = source.steps.group_by(step => c_function(step.call)).map((function, steps) => {
       "{function} at {numbered("line", steps.map(step => step.line_number))}"

@@ -5,17 +5,18 @@
 import ./batch { PageLength, Report }
 import ./columns { Label, Money, Negatives, Width }
 
-// The globals that can outlive a report. In C, each name begins with rw_.
-pub type Global =
-  | page_length
-  | label_width
-  | amount_width
-  | negatives
-  | heading
-  | line
-  | page
-  | group_sum
-  | running_sum
+// The globals that can outlive a report. A batch and the findings call each by its name in C.
+pub table Global | c_name: Str {
+  page_length    | "rw_page_length"
+  label_width    | "rw_label_width"
+  amount_width   | "rw_amount_width"
+  negatives      | "rw_negatives"
+  heading        | "rw_heading"
+  line           | "rw_line"
+  page           | "rw_page"
+  group_sum      | "rw_group_sum"
+  running_sum    | "rw_running_sum"
+}
 
 // The globals that change as a side effect of printing.
 pub data Counters { line: Size, page: Size, group_sum: Money, running_sum: Money }
