@@ -64,7 +64,8 @@ fn candidates(report: Report, alone: Trace, in_batch: Trace) -> List<List<Global
     every earlier in 0..later { result[earlier].size <= result[later].size }
   }
 
-  leftovers = in_batch.found.differences(alone.found).filter(global => can_affect(global, report))
+  leftovers =
+    in_batch.found.differing_globals(alone.found).filter(global => can_affect(global, report))
   subsets_by_size(leftovers)[1..]
 }
 

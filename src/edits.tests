@@ -4,7 +4,7 @@ import ./samples
 fn described(lines: Str) -> Text {
   [report] = samples.parse(lines) else panic("there's one report")
   alone = old_writer.run_alone(report)
-  edits = for_report(report, alone.left.differences(alone.found))
+  edits = for_report(report, alone.left.differing_globals(alone.found))
   edits.map(each => each.description()).join("; ")
 }
 

@@ -17,27 +17,30 @@ import ./old_writer { OldWriter }
 data Options { command: Command }
 
 type Command =
-  | print(batch: cli.File, Print)  // print the reports
-  | compare(batch: cli.File, Compare)  // name the earlier calls behind each changed page
-  | mend(batch: cli.File, Mend)  // say what to mend in each report that leaves a global behind
+  // print the reports
+  | print(batch: cli.File, PrintOptions)
+  // name the earlier calls behind each changed page
+  | compare(batch: cli.File, CompareOptions)
+  // say what to mend in each report that leaves a global behind
+  | mend(batch: cli.File, MendOptions)
 
-data Print {
+data PrintOptions {
   use_old_writer: Bool,  // use the old C writer, with its faults
   order: Text?,          // print just these reports, in this order, as in rent,statement
 }
 
-data Compare {
+data CompareOptions {
   orders: List<Text>,  // try this order, in place of every pair and the whole batch both ways
 }
 
-data Mend {
+data MendOptions {
   prints_batch: Bool,  // print the whole batch with the edits made, in place of the list
 }
 
 Options is cli.Cli { command as "COMMAND" }
-Print is cli.Cli { use_old_writer as "--old", order as "--order NAMES" }
-Compare is cli.Cli { orders as "--order NAMES" }
-Mend is cli.Cli { prints_batch as "--edited" }
+PrintOptions is cli.Cli { use_old_writer as "--old", order as "--order NAMES" }
+CompareOptions is cli.Cli { orders as "--order NAMES" }
+MendOptions is cli.Cli { prints_batch as "--edited" }
 
 data Failure { exit_code: u8, message: Text }
 
@@ -77,7 +80,7 @@ fn write(text: Str) {
   }
 }
 
-fn print(file: cli.File, options: Print) -> u8 {
+fn print(file: cli.File, options: PrintOptions) -> u8 {
   var reports = read_batch(file)
   if options.order is some(names) { reports = read_order(reports, names).map(at => reports[at]) }
 
@@ -90,7 +93,7 @@ fn print(file: cli.File, options: Print) -> u8 {
   0
 }
 
-fn compare(file: cli.File, options: Compare) -> u8 {
+fn compare(file: cli.File, options: CompareOptions) -> u8 {
   reports = read_batch(file)
   orders = if options.orders.is_empty() {
     comparison.usual_orders(reports.size)
@@ -105,7 +108,7 @@ fn compare(file: cli.File, options: Compare) -> u8 {
   if results.has_changes() { 1 } else { 0 }
 }
 
-fn mend(file: cli.File, options: Mend) -> u8 {
+fn mend(file: cli.File, options: MendOptions) -> u8 {
   text = read_text(file)
   reports = parse_batch(file, text)
   mending = Mending(reports)

@@ -13,7 +13,7 @@ pub fn Mending.new(reports: [Report]) -> Mending {
   alone = reports.map(old_writer.run_alone)
   var mends = List<Mend>()
   for position, run in alone {
-    needed = edits.for_report(reports[position], run.left.differences(run.found))
+    needed = edits.for_report(reports[position], run.left.differing_globals(run.found))
     if not needed.is_empty() { mends.push(Mend { position, edits: needed }) }
   }
 

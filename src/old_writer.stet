@@ -45,7 +45,7 @@ pub fn Globals.value(self, global: Global) -> Text {
   }
 }
 
-pub fn Globals.differences(self, other: Globals) -> List<Global> {
+pub fn Globals.differing_globals(self, other: Globals) -> List<Global> {
   Global.all.filter(global => @value(global) != other.value(global))
 }
 
