@@ -27,9 +27,11 @@ pub fn Mending.all_edits(self) -> List<Edit> { @mends.flat_map(mend => mend.edit
 // Returns the positions of the reports that have a changed page when they come right after one of
 // the `alike`, each of which leaves these globals.
 fn Mending.spoiled_by(self, left: Globals, alike: [Mend]) -> List<Size> {
-  // A report is run only after some other, since its amounts might overflow if they counted twice.
-  others =
-    List.filled_by(@reports.size, at => at).filter(at => alike.any(mend => mend.position != at))
+  // A report that alone leaves these values is left out. It never comes after itself, and its
+  // amounts might overflow if they counted twice.
+  var others = List.filled_by(@reports.size, at => at)
+  if alike is [only] { others.remove(only.position) }
+
   texts = old_writer.replay(others.map(at => @reports[at]), left, [Global.all])[0]
   var spoiled = List<Size>()
   for at, other in others {
