@@ -119,7 +119,6 @@ type Pager {
   }
   claim misses_no_break(@page, @added, entries_on(@finished).size)
 
-spec fn Pager.entries(self) -> [Line] { entries_on(@finished) + entries_in(@page) }
 spec fn Pager.body(self) -> [Line] { body_on(@finished) + body_in(@page) }
 
 // As in the old writer, the last line of every page is kept for the carried total.
@@ -132,7 +131,6 @@ fn Pager.add(edit self, entry: Entry) {
   claim @length == old @length and @title == old @title
   claim @added == old @added + [entry]
   claim entries_in(@page).size > 0
-  claim @entries() == (old self).entries() + [entry.line]
   claim @body() == (old self).body() + lines_of(entry)
 
   // Only the first page can have nothing under its title and rule, and then it needs no break.
@@ -142,7 +140,6 @@ fn Pager.add(edit self, entry: Entry) {
     if entry.place is :inside_group(heading) { @page.push(:continued(heading)) }
   }
 
-  prove entries_on(@finished) + entries_in(@page) == (old self).entries()
   prove body_on(@finished) + body_in(@page) == (old self).body()
   spec above = @page
   if entry.place is :opens_group(heading) { @page.push(:heading(heading)) }
@@ -162,12 +159,12 @@ pub fn lay_out(title: Label, body: [Entry], length: PageLength) -> List<Page> us
     carries(result[at - 1], cents_on(result[..at])) and brings(result[at], cents_on(result[..at]))
   }
 
-  // No entry is lost, repeated or moved, and no page runs off the paper.
-  claim entries_on(result) == body.map(entry => entry.line)
-  claim every page in result { page.size <= length }
-
-  // Each group's heading is printed once, just before its first entry.
+  // No entry is lost, repeated or moved, and each group's heading is printed once, just before its
+  // first entry.
   claim body_on(result) == all_lines(body)
+
+  // No page runs off the paper.
+  claim every page in result { page.size <= length }
 
   // A page is broken only if the next entry starts a page or, with its heading, doesn't fit. That
   // entry begins the next page, under its own group's heading, which is "(continued)" only if the
@@ -195,7 +192,6 @@ pub fn lay_out(title: Label, body: [Entry], length: PageLength) -> List<Page> us
   for at, entry in body {
     invariant pager.added == body[..at]
     invariant at == 0 or entries_in(pager.page).size > 0
-    invariant pager.entries() == body[..at].map(each => each.line)
     invariant pager.body() == all_lines(body[..at])
 
     pager.add(entry)
