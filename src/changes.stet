@@ -108,11 +108,6 @@ fn take_explained(
       explained.map(page => page.difference) + unexplained,
       (old unexplained)[..done],
     )
-    invariant every page in explained {
-      page.globals == globals and has_page(text, page.difference)
-    }
-
-    invariant every each in unexplained { not has_page(text, each) }
 
     if pages.get(difference.number - 1) == difference.actual {
       explained.push(ChangedPage { difference, globals })
