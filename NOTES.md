@@ -55,9 +55,8 @@ None.
   blamed along with them until that sum is cleared, even after `reset rw_heading`. Otherwise, blame goes
   back one step. If A's page length changes how many pages B leaves in the page number, a later report's
   page number is blamed on B, and B's own changed pages on A.
-- A report needs mending if, printed alone, it leaves any of the nine globals off its starting value.
-  So a setting that's set to its default needs no reset, and nor do amounts that cancel.
-- `mend` gives a report's resets in the order that README.md lists them.
+- `mend` gives a report's resets in the order that README.md lists them. A setting that's set to its
+  default needs no reset, and nor do amounts that cancel.
 - A spoils B if `compare --order A,B` finds a changed page. `mend` lists the report that spoils the
   most first. Ties, and the names of the spoiled reports, go in batch order.
 - A line that `mend --edited` adds isn't indented, and ends as the batch's first line does. A last line

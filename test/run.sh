@@ -6,7 +6,7 @@ printf 'report bill\nrow -1 Fee\ntotal\nend\n' > batch
 expect_exit 0 "$PROGRAM" print batch
 expect_text out 'Total                                     -1.00'
 
-# The README's examples.
+# The month-end example.
 example=$project/examples/month-end.batch
 expect_exit 1 "$PROGRAM" compare "$example"
 expect_text out 'left by rent: rw_set_page_length at line 14'
